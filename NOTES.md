@@ -1,0 +1,17 @@
+# Notes
+
+## Open questions
+- SPEC.md doesn't say which file systems may be hidden. The program knows one family of them, which
+  README.md lists, and "exact" means that no other setting of that family fits the evidence.
+- SPEC.md doesn't say where the sealed system comes from. It's simulated inside the program, and a
+  seed or the command's options choose its settings.
+- SPEC.md gives no number for "few operations". The program counts file calls, and the user may set
+  a budget for them.
+
+## Rules that must always hold
+1. Findings come only from file calls and the sector traffic that they cause.
+2. A setting that's reported as exact is the hidden setting.
+3. When the evidence fits several settings, the report keeps all of them open.
+4. Each finding cites experiments, and repeating one gives the traffic that the report shows.
+5. It uses few calls, and never more than the budget that I gave it.
+6. With enough room and no budget, it finds all four settings exactly.
