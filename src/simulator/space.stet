@@ -69,3 +69,12 @@ fn Space.join_with_next(edit self, at: Int) {
     _ = @free.remove(at + 1)
   }
 }
+
+// Adds a block to a list of runs, by making the last one longer if it can.
+pub fn push_block(edit runs: List<Run>, block: Int) {
+  if edit runs.last() is some(last) and last.end() == block {
+    last.count += 1
+  } else {
+    runs.push(Run { start: block, count: 1 })
+  }
+}
