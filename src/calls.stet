@@ -22,3 +22,42 @@ pub data Outcome { traffic: Traffic, refusal: Refusal? = none }
 pub port Volume {
   perform(call: Call) -> Outcome
 }
+
+pub Call is Shown {
+  fn text(self) -> Text {
+    match self {
+      :format => "format"
+      :append(file, bytes) => "append {file} {bytes}"
+      :read(file, offset, bytes) => "read {file} {offset} {bytes}"
+      :remove(file) => "remove {file}"
+    }
+  }
+}
+
+pub fn Call.parse(words: [Str]) -> Call? {
+  match words {
+    ["format"] => :format
+    ["append", file, bytes] => :append(try parse_name(file), try parse_size(bytes))
+    ["read", file, offset, bytes] =>
+      :read(try parse_name(file), try parse_size(offset), try parse_size(bytes))
+    ["remove", file] => :remove(try parse_name(file))
+    else => none
+  }
+}
+
+fn parse_name(word: Str) -> FileName? {
+  [letter] = word.char_list() else return none
+  FileName.of(letter)
+}
+
+pub fn parse_size(word: Str) -> Size? { Size.of(try word.parse_digits(10)) }
+
+// A call that was made, and what came of it.
+pub data Observation { call: Call, outcome: Outcome }
+
+pub Observation is Shown {
+  fn text(self) -> Text {
+    ending = if @outcome.refusal is some(refusal) { ", refused: {refusal.message}" } else { "" }
+    "{@call} -> {@outcome.traffic}{ending}"
+  }
+}

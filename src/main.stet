@@ -1,7 +1,10 @@
 // The command line. It chooses the hidden settings, and is the only module that sees both them and
 // the detective.
 import cli
+import ./calls { Observation, Refusal, Volume }
 import ./layout { BlockSize, InlineLimit, Layout, Mapping, Placement }
+import ./script { Script }
+import ./simulator/file_system { FileSystem, Mebibytes }
 
 // Deduces a sealed file system's layout from its disk traffic.
 data Options {
@@ -10,17 +13,20 @@ data Options {
   inline_limit: InlineLimit?,  // hide this limit on the bytes kept in a file's record
   mapping: Mapping?,           // hide this scheme: pointers:N:W, extents:N or chain:W
   placement: Placement?,       // hide this policy
+  volume: Mebibytes = 1024,    // the volume's size
   command: Command,
 }
 
 type Command =
-  | unseal  // print the hidden settings
+  | repeat(calls: Script)  // make an experiment's calls, and print their traffic
+  | unseal                 // print the hidden settings
 
 Options is cli.Cli {
   block_size as "--block-size BYTES",
   inline_limit as "--inline-limit BYTES",
   mapping as "--mapping SCHEME",
   placement as "--placement",
+  volume as "--volume MIB",
   command as "COMMAND"
 }
 
@@ -41,10 +47,23 @@ fn unseal(hidden: Layout) {
   Console.print("Placement: {hidden.placement.label}")
 }
 
+// Stops at the first call that's refused, as an experiment does.
+fn repeat(script: Script) {
+  script.each_call(call => {
+    outcome = Volume.perform(call)
+    Console.print("{Observation { call, outcome }}")
+    if outcome.refusal is some(refusal) { fail refusal }
+  })
+}
+
 fn main() -> u8 {
   options = cli.read<Options>("deduce") catch e { return cli.report(e) }
-  match options.command {
-    :unseal => unseal(options.hidden_layout())
+  hidden = options.hidden_layout()
+  with Volume = FileSystem(hidden, options.volume) {
+    match options.command {
+      :repeat(script) => repeat(script) catch Refusal(_) { return 1 }
+      :unseal => unseal(hidden)
+    }
   }
 
   0

@@ -20,3 +20,20 @@ test "a setting from outside the family is refused" with scenarios {
     expect result.stderr.contains(option.cut(' ').0)
   })
 }
+
+test "repeat prints each call's traffic, and stops at a refusal" with scenarios {
+  with_tool(() => {
+    stdout = """
+      format -> no traffic
+      append a 40 -> read 1, wrote 1
+      append a 40 -> read 1, wrote 32, 1
+      remove b -> read 2, refused: there's no such file
+
+      """
+
+    expect run_command("repeat {ext2} 'format; 2 times append a 40; remove b; format'")
+      == CommandResult { exit_code: 1, stdout }
+
+    expect run_command("repeat 'append a'").exit_code == 2
+  })
+}

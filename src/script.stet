@@ -1,0 +1,56 @@
+// A series of file calls, in the form that a report cites and `deduce repeat` reads:
+//
+//   format; append a 512; 3 times append b 512, append a 512; read a 1536 1
+import ./calls { Call, parse_size }
+
+pub type Calls = List<Call> where it.size > 0
+pub data Step { calls: Calls, times: Size = 1 }
+pub data Script { steps: List<Step> }
+
+pub fn Script.of(calls: [Call]) -> Script {
+  Script { steps: calls.map(call => Step { calls: [call] }) }
+}
+
+pub fn Script.each_call<E>(self, visit: fn(Call) fails E) {
+  for step in @steps {
+    for _ in 0..step.times {
+      for call in step.calls { visit(call) }
+    }
+  }
+}
+
+pub fn Script.calls(self) -> List<Call> {
+  var calls = List<Call>()
+  @each_call(call => calls.push(call))
+  calls
+}
+
+pub Script is Shown {
+  fn text(self) -> Text { @steps.map(step => step_text(step)).join("; ") }
+}
+
+fn step_text(step: Step) -> Text {
+  calls = step.calls.map(call => "{call}").join(", ")
+  if step.times == 1 { calls } else { "{step.times} times {calls}" }
+}
+
+pub Script is FromText {
+  misfit = "must be calls with ; between them: format, append F BYTES, read F OFFSET BYTES or remove F, where F is a to z"
+
+  fn read(text: Str) -> Script? {
+    var steps = List<Step>()
+    for part in text.split(';') {
+      if not part.is_blank() { steps.push(try parse_step(part)) }
+    }
+
+    Script { steps }
+  }
+}
+
+fn parse_step(text: Str) -> Step? {
+  (before, after) = text.cut_text(" times ")
+  times = if after is none { 1 } else { try parse_size(before.trim()) }
+  var calls = List<Call>()
+  for part in (after else before).split(',') { calls.push(try Call.parse(part.words().list())) }
+  Step { calls, times }
+}
