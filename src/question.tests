@@ -32,3 +32,31 @@ test "the inline limit predicts which files stay in their records" (
   limit = layout.inline_limit
   check_predictions(layout, 1, [:fits_record(size), :fits_record(limit), :fits_record(limit + 1)])
 }
+
+test "the mapping predicts the cost of each of a file's first blocks" (
+  layout: Layout,
+  is_scattered: Bool,
+) {
+  file = Sample { block_size: layout.block_size, blocks: 33, is_scattered }
+  check_predictions(layout, 16, List.filled_by(33, index => Question.map_cost(file, index)))
+}
+
+test "the mapping predicts the cost on both sides of each change of level" {
+  mapping: Mapping = each(:pointers(0, 8), :pointers(1, 4), :extents(1), :chain(4), :chain(8))
+  hidden = Layout { block_size: 512, inline_limit: 0, mapping, placement: :first_fit }
+  file = Sample { block_size: 512, blocks: 4200, is_scattered: false }
+  indexes = [0, 1, 63, 64, 65, 128, 129, 256, 257, 4159, 4160]
+  check_predictions(hidden, 16, indexes.map(index => Question.map_cost(file, index)))
+}
+
+test "the policy predicts where a file lands, even on the smallest volume" {
+  for mapping in Topic.mapping.settings() {
+    :mapping(scheme) = mapping else panic("that's not a mapping")
+    for placement in Placement.all {
+      for block_size in [512, 65_536] {
+        hidden = Layout { block_size, inline_limit: 496, mapping: scheme, placement }
+        check_predictions(hidden, 1, [:lands(block_size)])
+      }
+    }
+  }
+}
