@@ -10,10 +10,10 @@ import ./script { Script, Step }
 import ./setting { Setting, Topic }
 
 pub type Question =
-  | block_reaches(distance: BlockSize)  // Is a byte this far from a block's start in that block?
-  | fits_record(size: Int)              // Is a file of this size kept in its record?
-  | map_cost(file: Sample, index: Int)  // How many sectors of map lead to this block of the file?
-  | lands(block_size: BlockSize)        // Which hole does a new file go to?
+  | block_reaches(distance: BlockSize)   // Is a byte this far from a block's start in that block?
+  | fits_record(size: Int)               // Is a file of this size kept in its record?
+  | map_cost(file: Sample, index: Size)  // How many sectors of map lead to this block of the file?
+  | lands(block_size: BlockSize)         // Which hole does a new file go to?
 
 // A file to look into. If it's scattered, another file's block lies between each two of its own.
 pub data Sample { block_size: BlockSize, blocks: Int, is_scattered: Bool }
@@ -131,7 +131,7 @@ pub fn Question.predict(self, setting: Setting) -> Answer? {
   }
 }
 
-fn map_sectors(mapping: Mapping, file: Sample, index: Int) -> Int {
+fn map_sectors(mapping: Mapping, file: Sample, index: Size) -> Int {
   match mapping {
     // One sector is read at each level of indirection.
     :pointers(direct, width) => {

@@ -1,0 +1,79 @@
+// What the evidence says about one hidden setting. This alone decides what a report leaves open, so
+// a poor choice of experiments can make a finding vague, but can't make it wrong.
+import ./calls { Observation }
+import ./question { Answer, Question }
+import ./setting { Setting, Topic }
+
+pub type Experiment {
+  pub readonly number: Int,
+  pub readonly question: Question,
+  pub readonly witnesses: List<Observation>,
+  // This is none if a call was refused, which is then the only witness.
+  pub readonly answer: Answer?,
+}
+
+// `seen` is what the calls of the question's experiment did, as far as the first that was refused.
+pub fn Experiment.new(number: Int, question: Question, seen: [Observation]) -> Experiment {
+  last = seen[seen.size - 1]
+  if last.outcome.refusal is not none {
+    return Experiment { number, question, witnesses: [last], answer: none }
+  }
+
+  witnesses = question.witnesses(seen)
+  Experiment { number, question, witnesses, answer: question.answer(witnesses) }
+}
+
+pub fn Experiment.rules_out(self, setting: Setting) -> Bool {
+  @answer is some(answer) and @question.predict(setting) is some(predicted) and predicted != answer
+}
+
+pub type Finding {
+  pub readonly topic: Topic,
+  pub readonly evidence: List<Experiment> = [],
+  pub readonly open: List<Setting>,
+}
+  // A setting is open unless a cited experiment rules it out.
+  claim every setting: Setting {
+    @open.has(setting)
+      == (setting.topic() == @topic and not @evidence.any(cited => cited.rules_out(setting)))
+  }
+
+pub fn Finding.new(topic: Topic) -> Finding { Finding { topic, open: topic.settings() } }
+
+pub fn Finding.add(edit self, take experiment: Experiment) {
+  claim @topic == old @topic and @evidence == old @evidence + [old experiment]
+
+  @open.retain(setting => not experiment.rules_out(setting))
+  @evidence.push(experiment)
+}
+
+// Returns the setting, if only one is open.
+pub fn Finding.exact(self) -> Setting? {
+  // No rival of an exact setting fits the evidence.
+  claim every rival: Setting {
+    if result is some(found) and rival != found and rival.topic() == @topic {
+      @evidence.any(cited => cited.rules_out(rival))
+    }
+  }
+
+  [only] = @open else return none
+  only
+}
+
+// Returns the answer that every open setting gives, if they agree. There's then no need to ask.
+pub fn Finding.foregone_answer(self, question: Question) -> Answer? {
+  answer = try question.predict(try @open.first())
+  if @open.all(setting => question.predict(setting) == answer) { answer } else { none }
+}
+
+// If a system answers as its setting predicts, that setting stays open, and no other is called
+// exact.
+pub proof fn the_truth_is_kept(finding: Finding, hidden: Setting) {
+  require hidden.topic() == finding.topic
+  require every cited in finding.evidence {
+    cited.answer is none or cited.answer == cited.question.predict(hidden)
+  }
+
+  claim finding.open.has(hidden)
+  claim finding.exact() is none or finding.exact() == hidden
+}
