@@ -1,0 +1,84 @@
+import ./layout { Layout, Mapping, Placement }
+import ./setting { Setting, setting_of }
+import ./simulator/file_system { FileSystem, Mebibytes }
+
+type Budget = Int where 0 <= it <= 120
+type SmallVolume = Int where 1 <= it <= 8
+
+fn conclusion_for(hidden: Layout, volume: Mebibytes, budget: Size?) -> Conclusion {
+  with Volume = FileSystem(hidden, volume) { investigate(budget) }
+}
+
+fn expect_exact(hidden: Layout) {
+  conclusion = conclusion_for(hidden, 1024, none)
+  for finding in conclusion.findings { expect finding.exact() == setting_of(hidden, finding.topic) }
+  expect conclusion.calls_made <= if hidden.mapping is :extents(_) { 125 } else { 65 }
+}
+
+test "with room and no budget, every setting is found exactly, in few calls" (hidden: Layout) {
+  expect_exact(hidden)
+}
+
+test "mappings that look alike at first are told apart" {
+  mapping: Mapping = each(:pointers(1, 4), :pointers(1, 8), :chain(4), :chain(8))
+  block_size = each(512, 1024, 2048)
+  expect_exact(Layout { block_size, inline_limit: 0, mapping, placement: :next_fit })
+}
+
+test "the ends of each range are found" {
+  mapping: Mapping = each(:pointers(0, 4), :pointers(32, 8), :extents(1), :extents(32))
+  (block_size, inline_limit) = each((512, 496), (65_536, 0))
+  expect_exact(Layout { block_size, inline_limit, mapping, placement: :worst_fit })
+}
+
+test "however small the volume or the budget, the hidden settings stay open" (
+  hidden: Layout,
+  volume: SmallVolume,
+  budget: Budget?,
+) {
+  conclusion = conclusion_for(hidden, volume, budget)
+  for finding in conclusion.findings { expect finding.open.has(setting_of(hidden, finding.topic)) }
+}
+
+test "a volume of 15 blocks can't show whether a record has 20 pointers, or extents" {
+  hidden = Layout {
+    block_size: 65_536,
+    inline_limit: 9,
+    mapping: :pointers(20, 4),
+    placement: :best_fit,
+  }
+
+  open = conclusion_for(hidden, 1, none).findings[Int(Topic.mapping)].open
+
+  // The longest file has 15 blocks, and the longest scattered one has 8.
+  expect open == Topic.mapping.settings().filter(setting => match setting {
+    :mapping(:pointers(direct, _)) => direct >= 15
+    :mapping(:extents(in_record)) => in_record >= 8
+    else => false
+  })
+}
+
+// Returns whether a system with this layout gives the traffic that the experiment cites.
+fn reproduces(layout: Layout, volume: Mebibytes, experiment: Experiment) -> Bool {
+  with Volume = FileSystem(layout, volume) {
+    var lab = Lab(none)
+    seen = lab.run(experiment.question.experiment().calls()) else panic("there's no budget")
+    experiment.witnesses.all(witness => seen.has(witness))
+  }
+}
+
+// This asks the simulator which rivals fit, and not the predictions.
+test "every mapping that gives the same traffic is kept open" (
+  hidden: Layout,
+  volume: SmallVolume,
+  budget: Budget,
+) {
+  finding = conclusion_for(hidden, volume, budget).findings[Int(Topic.mapping)]
+  expect finding.evidence.all(cited => reproduces(hidden, volume, cited))
+  for setting in Topic.mapping.settings() {
+    :mapping(mapping) = setting else panic("that's not a mapping")
+    if finding.evidence.all(cited => reproduces(Layout { ..hidden, mapping }, volume, cited)) {
+      expect finding.open.has(setting)
+    }
+  }
+}
