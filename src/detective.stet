@@ -15,10 +15,16 @@ const min_fan_out = 64
 const max_fan_out = max_block_size / 8
 
 pub data Conclusion {
-  findings: List<Finding>,
+  findings: List<Finding>,   // One for each topic, in order.
   over_budget: List<Topic>,  // Each of these had an experiment that the budget couldn't cover.
   calls_made: Int,
   sectors_seen: Int,
+}
+
+pub fn Conclusion.block_size(self) -> BlockSize? { exact_block_size(@findings) }
+
+fn exact_block_size(findings: [Finding]) -> BlockSize? {
+  if findings[Int(Topic.block_size)].exact() is some(:block_size(size)) { size } else { none }
 }
 
 type Detective {
@@ -37,7 +43,7 @@ pub fn investigate(budget: Size?) -> Conclusion uses Volume {
   detective.find_inline_limit()
 
   // The other experiments are measured in blocks.
-  if detective.finding(:block_size).exact() is some(:block_size(block_size)) {
+  if exact_block_size(detective.findings) is some(block_size) {
     detective.find_mapping(block_size)
     _ = detective.ask(:lands(block_size))
   }

@@ -2,7 +2,9 @@
 // the detective.
 import cli
 import ./calls { Observation, Refusal, Volume }
+import ./detective { investigate }
 import ./layout { BlockSize, InlineLimit, Layout, Mapping, Placement }
+import ./report { report }
 import ./script { Script }
 import ./simulator/file_system { FileSystem, Mebibytes }
 
@@ -18,8 +20,15 @@ data Options {
 }
 
 type Command =
+  | probe(Probe)           // run experiments, and print the findings with their evidence
   | repeat(calls: Script)  // make an experiment's calls, and print their traffic
   | unseal                 // print the hidden settings
+
+data Probe {
+  budget: Size?,  // make at most this many calls
+}
+
+Probe is cli.Cli { budget as "--budget CALLS" }
 
 Options is cli.Cli {
   block_size as "--block-size BYTES",
@@ -61,6 +70,7 @@ fn main() -> u8 {
   hidden = options.hidden_layout()
   with Volume = FileSystem(hidden, options.volume) {
     match options.command {
+      :probe(probe) => Console.print(report(investigate(probe.budget)).trim_end())
       :repeat(script) => repeat(script) catch Refusal(_) { return 1 }
       :unseal => unseal(hidden)
     }
