@@ -82,3 +82,35 @@ test "every mapping that gives the same traffic is kept open" (
     }
   }
 }
+
+// Every combination of block size, mapping and policy, with the inline limit going through all of
+// its values alongside.
+fn sweep() -> List<Layout> {
+  var layouts = List<Layout>()
+  for setting in Topic.mapping.settings() {
+    :mapping(mapping) = setting else panic("that's not a mapping")
+    for block_size in block_sizes {
+      for placement in Placement.all {
+        inline_limit = layouts.size % (max_inline_limit + 1)
+        layouts.push(Layout { block_size, inline_limit, mapping, placement })
+      }
+    }
+  }
+
+  layouts
+}
+
+test "every layout of the sweep is found exactly" {
+  set_time_limit(120s)
+  for hidden in sweep() { expect_exact(hidden) }
+}
+
+test "on the smallest volume, only the mapping can be left open, and it's never lost" {
+  set_time_limit(120s)
+  for hidden in sweep() {
+    for finding in conclusion_for(hidden, 1, none).findings {
+      expect finding.open.has(setting_of(hidden, finding.topic))
+      expect finding.topic == :mapping or finding.exact() is not none
+    }
+  }
+}

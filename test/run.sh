@@ -3,9 +3,33 @@
 set -eu
 
 "$PROGRAM" --help | grep -q usage
-"$PROGRAM" unseal --block-size 2048 | grep -qx 'Block size: 2048'
 
 code=0
 "$PROGRAM" unseal --block-size 1000 2> err || code=$?
 [ "$code" = 2 ]
 grep -q 'power of two' err
+
+# Probes a system, and compares the exact findings with its hidden settings.
+expect_exact() {
+  "$PROGRAM" unseal "$@" > hidden
+  "$PROGRAM" probe "$@" | sed -n 's/: exactly \([^ ]*\) .*/: \1/p' > found
+  diff hidden found || { echo "the findings are wrong for $*"; exit 1; }
+}
+
+for seed in $(seq 1 200); do expect_exact --seed "$seed"; done
+
+# This layout needs the largest experiment, which is a file of 514 MiB.
+expect_exact --block-size 65536 --mapping pointers:32:8 --volume 515
+
+# The largest file: one that nearly fills the largest volume with the smallest blocks.
+for mapping in chain:8 extents:1; do
+  "$PROGRAM" repeat --volume 4096 --block-size 512 --mapping "$mapping" \
+    'append a 4200000000; read a 4199999999 1; remove a' > out
+  [ "$(wc -l < out)" = 3 ]
+done
+
+code=0
+"$PROGRAM" repeat --volume 4096 --block-size 1024 --mapping pointers:0:4 \
+  'append a 72057594037927936' > out || code=$?
+[ "$code" = 1 ]
+grep -q 'the volume is full' out
