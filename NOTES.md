@@ -15,3 +15,15 @@
 4. Each finding cites experiments, and repeating one gives the traffic that the report shows.
 5. It uses few calls, and never more than the budget that I gave it.
 6. With enough room and no budget, it finds all four settings exactly.
+
+## Other rules
+- Every experiment begins with `format`, which swaps in a blank volume and counts as a call. Calls
+  that would rebuild what's already on the volume aren't made again, or counted.
+- An experiment is run only if the budget covers all of it. A cheaper one may still follow.
+- An experiment with a refused call is cited, but rules nothing out.
+- Each experiment is read for one answer. So a report may keep a setting open that a closer look at
+  the raw sector numbers could rule out.
+- Mapping and placement are probed only once the block size is exact.
+- The seed is 1 unless it's given. A volume has 1 to 4096 MiB.
+- `probe` exits with 0 even if a finding is open. `repeat` stops at the first refused call, and exits
+  with 1. A wrong command line exits with 2.
