@@ -52,16 +52,13 @@ pub fn Topic.settings(self) -> List<Setting> {
 fn all_block_sizes() -> List<Setting> {
   claim every size: BlockSize { result.has(:block_size(size)) }
 
-  prove every size: BlockSize { layout.block_sizes.has(size) }
   layout.block_sizes.map(size => Setting.block_size(size))
 }
 
 fn all_inline_limits() -> List<Setting> {
   claim every limit: InlineLimit { result.has(:inline_limit(limit)) }
 
-  limits = List.filled_by(max_inline_limit + 1, limit => Setting.inline_limit(limit))
-  prove every limit: InlineLimit { limits[limit] == :inline_limit(limit) }
-  limits
+  List.filled_by(max_inline_limit + 1, limit => Setting.inline_limit(limit))
 }
 
 fn all_mappings() -> List<Setting> {
