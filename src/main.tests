@@ -70,9 +70,9 @@ test "with no calls to spend, everything stays open" with scenarios {
   with_tool(() => {
     stdout = """
       Block size: one of 512, 1024, 2048, 4096, 8192, 16384, 32768, 65536 (no experiments)
-        The budget didn't cover the experiments that would narrow this.
+        The budget didn't cover the experiments that might narrow this.
       Inline limit: one of 0..496 (no experiments)
-        The budget didn't cover the experiments that would narrow this.
+        The budget didn't cover the experiments that might narrow this.
       Mapping: one of pointers:0..32:4, pointers:0..32:8, extents:1..32, chain:4, chain:8 (no experiments)
         Its experiments need the exact block size.
       Placement: one of first-fit, next-fit, best-fit, worst-fit (no experiments)

@@ -43,7 +43,7 @@ fn remarks(finding: Finding, conclusion: Conclusion) -> List<Text> {
 
   var reasons = List<Text>()
   if conclusion.over_budget.has(finding.topic) {
-    reasons.push("The budget didn't cover the experiments that would narrow this.")
+    reasons.push("The budget didn't cover the experiments that might narrow this.")
   } else if finding.evidence.is_empty() {
     reasons.push("Its experiments need the exact block size.")
   }

@@ -172,3 +172,190 @@ test "each policy, scheme and refusal is described truly" {
   (block_size, volume) = each((512, 8), (65_536, 1))
   expect_true_experiments(Layout { block_size, inline_limit: 99, mapping, placement }, volume, none)
 }
+
+// `cited` has the experiments whose numbers are in the headline.
+data PrintedFinding { is_exact: Bool, cited: List<PrintedExperiment>, remarks: List<Text> = [] }
+
+fn read_headline(line: Str, experiments: [PrintedExperiment]) -> PrintedFinding {
+  (verdict, some(citation)) = line.trim_suffix(")").cut_text(" (") else panic("it cites nothing")
+  numbers: List<Text> = match citation.words().list() {
+    ["no", "experiments"] => []
+    ["experiment", number] => [number]
+    ["experiments", range] if range.contains("..") => expand(range)
+    else => panic("{citation} isn't a citation")
+  }
+
+  cited = experiments.filter(experiment => numbers.has("{experiment.number}"))
+  expect cited.size == numbers.size
+  PrintedFinding { is_exact: verdict.contains(": exactly "), cited }
+}
+
+fn read_findings(text: Str) -> List<PrintedFinding> {
+  experiments = read_experiments(text)
+  var findings = List<PrintedFinding>()
+  for line in text.cut_text("\n\n").0.lines() {
+    if line.strip_prefix("  ") is some(remark) {
+      findings[findings.size - 1].remarks.push(remark)
+    } else {
+      findings.push(read_headline(line, experiments))
+    }
+  }
+
+  findings
+}
+
+test "each headline cites its finding's experiments, which are printed in full" (
+  hidden: Layout,
+  volume: SmallVolume,
+  budget: Budget?,
+) with Volume = FileSystem(hidden, volume) {
+  conclusion = investigate(budget)
+  text = report(conclusion)
+  printed = read_findings(text)
+  expect printed.size == 4
+  expect printed.flat_map(finding => finding.cited) == read_experiments(text)
+  for at, finding in conclusion.findings {
+    expect printed[at].cited.map(cited => (cited.calls, cited.saw))
+      == finding.evidence.map(cited => {
+        (cited.question.experiment().calls(), cited.witnesses.map(witness => "{witness}"))
+      })
+  }
+}
+
+fn counted(count: Int, noun: Str) -> Text {
+  "{count.with_commas()} {noun}{if count == 1 { "" } else { "s" }}"
+}
+
+test "the totals are those of the calls that reached the volume" (
+  hidden: Layout,
+  volume: SmallVolume,
+  budget: Budget?,
+) with Volume = FileSystem(hidden, volume) {
+  text = report(investigate(budget))
+  sectors = Volume.perform.calls.sum(call => {
+    (call.result else panic("a call didn't return")).traffic.sector_count()
+  })
+
+  experiments = counted(read_experiments(text).size, "experiment")
+  calls = counted(Volume.perform.calls.size, "call")
+  expect text.lines()
+    .has("It took {experiments} and {calls}, which moved {counted(sectors, "sector")}.")
+}
+
+// Returns how many sectors of map lead to the last byte of a file that's written in these pieces.
+fn map_sectors_at_end(hidden: Layout, pieces: [Int]) -> Int {
+  var calls = pieces.flat_map(bytes => [Call.append('b', hidden.block_size), :append('a', bytes)])
+  calls.push(:read('a', pieces.sum() - 1, 1))
+  last = on_new_volume(hidden, 2048, calls).last() else panic("there were calls")
+  expect last.outcome.refusal is none
+  last.outcome.traffic.sector_count() - 2
+}
+
+// Each threshold is also tried on a volume, from both sides.
+fn true_mapping_meaning(hidden: Layout) -> List<Text> {
+  match hidden.mapping {
+    :pointers(direct, width) => {
+      first = if direct == 0 { hidden.inline_limit } else { direct * hidden.block_size }
+      second = direct * hidden.block_size + hidden.block_size / width * hidden.block_size
+      expect direct == 0 or map_sectors_at_end(hidden, [first]) == 0
+      expect map_sectors_at_end(hidden, [first + 1]) == 1
+      expect map_sectors_at_end(hidden, [second]) == 1
+      expect map_sectors_at_end(hidden, [second + 1]) == 2
+      when = if direct == 0 { "as soon as a file leaves its record" } else { "past {first} bytes" }
+      [
+        "A record has {counted(direct, "direct pointer")}, and a pointer is {width} bytes.",
+        "A map block appears {when}, and a second level past {second} bytes.",
+      ]
+    }
+    :extents(in_record) => {
+      pieces = List.filled(in_record + 1, Int(hidden.block_size))
+      expect map_sectors_at_end(hidden, pieces[1..]) == 0
+      expect map_sectors_at_end(hidden, pieces) == 1
+      [
+        "A record holds {counted(in_record, "extent")}.",
+        "A map block appears when a file is in {pieces.size} pieces.",
+      ]
+    }
+    :chain(width) => ["One table chains every file's blocks, with {width} bytes for each block."]
+  }
+}
+
+table true_placement_meaning(placement: Placement) -> Text {
+  :first_fit => "New blocks go in the first hole that's large enough."
+  :next_fit  => "New blocks go after the latest ones, passing over earlier holes."
+  :best_fit  => "New blocks go in the smallest hole that's large enough."
+  :worst_fit => "New blocks go in the largest hole."
+}
+
+fn expect_true_meanings(hidden: Layout) {
+  expect read_findings(report_on(hidden, 1024, none)).map(finding => finding.remarks) == [
+    ["Files are given space {hidden.block_size} bytes at a time."],
+    ["A file leaves its record at {counted(hidden.inline_limit + 1, "byte")}."],
+    true_mapping_meaning(hidden),
+    [true_placement_meaning(hidden.placement)],
+  ]
+}
+
+test "what the report says an exact finding means is true" (hidden: Layout) {
+  expect_true_meanings(hidden)
+}
+
+test "each policy and scheme is explained truly" {
+  placement = each(Placement.all)
+  mapping: Mapping = each(:pointers(0, 8), :pointers(1, 4), :extents(1), :extents(32), :chain(8))
+  expect_true_meanings(Layout { block_size: 1024, inline_limit: 0, mapping, placement })
+}
+
+const budget_reason = "The budget didn't cover the experiments that might narrow this."
+const block_size_reason = "Its experiments need the exact block size."
+const volume_reason = "The volume was too small for some of the experiments."
+
+// The budget is to blame just if a run without one makes other experiments.
+fn expect_true_reasons(hidden: Layout, volume: Mebibytes, budget: Size?) {
+  findings = read_findings(report_on(hidden, volume, budget))
+  unlimited = read_findings(report_on(hidden, volume, none))
+  for at, finding in findings {
+    if finding.is_exact { continue }
+    var reasons = List<Text>()
+    if at >= 2 and not findings[0].is_exact {
+      expect finding.cited.is_empty()
+      reasons.push(block_size_reason)
+    } else if finding.cited.map(one => one.calls) != unlimited[at].cited.map(one => one.calls) {
+      reasons.push(budget_reason)
+    }
+
+    if finding.cited.any(one => one.saw.any(line => line.ends_with("the volume is full"))) {
+      reasons.push(volume_reason)
+    }
+
+    expect finding.remarks == reasons and not reasons.is_empty()
+  }
+}
+
+test "an open finding is blamed on what really kept it open" (
+  hidden: Layout,
+  volume: SmallVolume,
+  budget: Budget?,
+) {
+  expect_true_reasons(hidden, volume, budget)
+}
+
+const too_large_for_one_mebibyte = Layout {
+  block_size: 65_536,
+  inline_limit: 258,
+  mapping: :pointers(20, 4),
+  placement: :first_fit,
+}
+
+test "a small volume and a small budget are told apart, wherever the budget runs out" {
+  for budget in 0..=110 { expect_true_reasons(too_large_for_one_mebibyte, 1, budget) }
+}
+
+test "the report doesn't promise that more calls would help, since the volume may refuse them" {
+  limited = report_on(too_large_for_one_mebibyte, 1, 75)
+  unlimited = report_on(too_large_for_one_mebibyte, 1, none)
+  open = "Mapping: one of pointers:15..32:4, pointers:15..32:8, extents:8..32 ("
+  expect limited.contains(open) and unlimited.contains(open)
+  expect read_findings(limited)[2].remarks == [budget_reason, volume_reason]
+  expect read_findings(unlimited)[2].remarks == [volume_reason]
+}
