@@ -67,20 +67,77 @@ fn reproduces(layout: Layout, volume: Mebibytes, experiment: Experiment) -> Bool
   }
 }
 
-// This asks the simulator which rivals fit, and not the predictions.
-test "every mapping that gives the same traffic is kept open" (
+fn with_setting(layout: Layout, setting: Setting) -> Layout {
+  match setting {
+    :block_size(block_size) => Layout { ..layout, block_size }
+    :inline_limit(inline_limit) => Layout { ..layout, inline_limit }
+    :mapping(mapping) => Layout { ..layout, mapping }
+    :placement(placement) => Layout { ..layout, placement }
+  }
+}
+
+// This asks the simulator which rivals fit, and not the predictions. Each rival takes the place of
+// one of `base`'s settings. Returns how many fit, apart from the hidden setting.
+fn expect_rivals_open(finding: Finding, hidden: Layout, base: Layout, volume: Mebibytes) -> Int {
+  var rivals = 0
+  for setting in finding.topic.settings() {
+    if finding.evidence.all(cited => reproduces(with_setting(base, setting), volume, cited)) {
+      expect finding.open.has(setting)
+      if setting != setting_of(hidden, finding.topic) { rivals += 1 }
+    }
+  }
+
+  rivals
+}
+
+test "every setting that gives the same traffic is kept open" (
   hidden: Layout,
   volume: SmallVolume,
   budget: Budget,
 ) {
-  finding = conclusion_for(hidden, volume, budget).findings[Int(Topic.mapping)]
-  expect finding.evidence.all(cited => reproduces(hidden, volume, cited))
-  for setting in Topic.mapping.settings() {
-    :mapping(mapping) = setting else panic("that's not a mapping")
-    if finding.evidence.all(cited => reproduces(Layout { ..hidden, mapping }, volume, cited)) {
-      expect finding.open.has(setting)
+  set_time_limit(120s)
+  for finding in conclusion_for(hidden, volume, budget).findings {
+    expect finding.evidence.all(cited => reproduces(hidden, volume, cited))
+    _ = expect_rivals_open(finding, hidden, hidden, volume)
+  }
+}
+
+// A rival mapping or policy keeps the block size, since that's exact before they're probed.
+test "a rival is kept open even if it takes other settings to fit" (
+  hidden: Layout,
+  other: Layout,
+  volume: SmallVolume,
+  budget: Budget,
+) {
+  set_time_limit(120s)
+  for finding in conclusion_for(hidden, volume, budget).findings {
+    is_in_blocks = finding.topic is :mapping | :placement
+    base = if is_in_blocks { Layout { ..other, block_size: hidden.block_size } } else { other }
+    _ = expect_rivals_open(finding, hidden, base, volume)
+  }
+}
+
+// A generated budget seldom stops a search just one experiment short.
+test "wherever the budget runs out, the rivals of each setting are kept open" {
+  set_time_limit(120s)
+  hidden = each(
+    Layout { block_size: 4096, inline_limit: 60, mapping: :pointers(12, 4), placement: :first_fit },
+    Layout { block_size: 512, inline_limit: 0, mapping: :chain(8), placement: :next_fit },
+    Layout { block_size: 65_536, inline_limit: 496, mapping: :extents(2), placement: :best_fit },
+    Layout { block_size: 1024, inline_limit: 255, mapping: :pointers(0, 8), placement: :worst_fit },
+  )
+
+  var tried = List<(Topic, List<Question>)>(), rivaled = Set<Topic>()
+  for budget in 0..=conclusion_for(hidden, 4, none).calls_made {
+    for finding in conclusion_for(hidden, 4, budget).findings {
+      asked = (finding.topic, finding.evidence.map(cited => cited.question))
+      if tried.has(asked) { continue }
+      tried.push(asked)
+      if expect_rivals_open(finding, hidden, hidden, 4) > 0 { rivaled.add(finding.topic) }
     }
   }
+
+  expect rivaled.size == 4
 }
 
 // Every combination of block size, mapping and policy, with the inline limit going through all of
