@@ -14,11 +14,19 @@ const first_inline_size = 64
 const min_fan_out = 64
 const max_fan_out = max_block_size / 8
 
-pub data Conclusion {
-  findings: List<Finding>,   // One for each topic, in order.
-  over_budget: List<Topic>,  // Each of these had an experiment that the budget couldn't cover.
-  calls_made: Int,
-  sectors_seen: Int,
+// Only `investigate` can make one.
+pub type Conclusion {
+  pub readonly findings: List<Finding>,
+  // Each of these had an experiment that the budget couldn't cover.
+  pub readonly over_budget: List<Topic>,
+  pub readonly calls_made: Int,
+  pub readonly sectors_seen: Int,
+}
+  claim has_each_topic(@findings)
+
+// There's one finding for each topic, in order.
+spec fn has_each_topic(findings: [Finding]) -> Bool {
+  findings.size == Topic.all.size and every topic: Topic { findings[Int(topic)].topic == topic }
 }
 
 pub fn Conclusion.block_size(self) -> BlockSize? { exact_block_size(@findings) }
@@ -32,11 +40,14 @@ type Detective {
   findings: List<Finding> = Topic.all.map(topic => Finding(topic)),
   over_budget: List<Topic> = [],
 }
+  claim has_each_topic(@findings)
+  claim @lab.budget is not none or @over_budget.is_empty()
 
 // This is given nothing but a budget, and can reach nothing but the volume's file calls.
 pub fn investigate(budget: Size?) -> Conclusion uses Volume {
   claim result.calls_made == Volume.perform.calls.size
   claim if budget is some(limit) { result.calls_made <= limit }
+  claim if budget is none { result.over_budget.is_empty() }
 
   var detective = Detective { lab: Lab(budget) }
   detective.find_block_size()

@@ -49,6 +49,9 @@ pub fn Finding.add(edit self, take experiment: Experiment) {
 
 // Returns the setting, if only one is open.
 pub fn Finding.exact(self) -> Setting? {
+  claim (result is not none) == (@open.size == 1)
+  claim if result is some(found) { @open == [found] }
+
   // No rival of an exact setting fits the evidence.
   claim every rival: Setting {
     if result is some(found) and rival != found and rival.topic() == @topic {
