@@ -1,11 +1,12 @@
 // Chooses experiments, each in the light of those before, until nothing more can be learned.
-import ./calls { Volume }
+import ./calls { Observation, Volume }
 import ./finding { Experiment, Finding }
 import ./lab { Lab }
 import ./layout { BlockSize, block_sizes, max_block_size, max_in_record, max_inline_limit }
 import ./question { Answer, Question, Sample }
 import ./search { find_change }
 import ./setting { Topic }
+import ./transcript { is_backed_by, stays_backed, transcript_of }
 
 // Doubling the file's size from here takes fewer experiments than starting from one byte.
 const first_inline_size = 64
@@ -29,6 +30,13 @@ spec fn has_each_topic(findings: [Finding]) -> Bool {
   findings.size == Topic.all.size and every topic: Topic { findings[Int(topic)].topic == topic }
 }
 
+// Every call of every cited experiment is in the transcript, with the same outcome and setup.
+pub spec fn has_real_evidence(findings: [Finding], transcript: [Observation]) -> Bool {
+  every finding in findings {
+    every cited in finding.evidence { is_backed_by(cited.seen, transcript) }
+  }
+}
+
 pub fn Conclusion.block_size(self) -> BlockSize? { exact_block_size(@findings) }
 
 fn exact_block_size(findings: [Finding]) -> BlockSize? {
@@ -42,12 +50,19 @@ type Detective {
 }
   claim has_each_topic(@findings)
   claim @lab.budget is not none or @over_budget.is_empty()
+  claim has_real_evidence(@findings, @lab.transcript)
+  claim every method {
+    @lab.transcript == old @lab.transcript + transcript_of(Volume.perform.calls)
+      and @lab.calls_made == old @lab.calls_made + Volume.perform.calls.size
+      and @lab.budget == old @lab.budget
+  }
 
 // This is given nothing but a budget, and can reach nothing but the volume's file calls.
 pub fn investigate(budget: Size?) -> Conclusion uses Volume {
   claim result.calls_made == Volume.perform.calls.size
   claim if budget is some(limit) { result.calls_made <= limit }
   claim if budget is none { result.over_budget.is_empty() }
+  claim has_real_evidence(result.findings, transcript_of(Volume.perform.calls))
 
   var detective = Detective { lab: Lab(budget) }
   detective.find_block_size()

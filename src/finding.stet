@@ -3,6 +3,7 @@
 import ./calls { Observation }
 import ./question { Answer, Question }
 import ./setting { Setting, Topic }
+import ./transcript { follows }
 
 pub type Experiment {
   pub readonly number: Int,
@@ -10,17 +11,28 @@ pub type Experiment {
   pub readonly witnesses: List<Observation>,
   // This is none if a call was refused, which is then the only witness.
   pub readonly answer: Answer?,
+  // What the calls of the question's experiment did, as far as the first that was refused.
+  pub readonly seen: ProofOnly<List<Observation>>,
 }
+  claim follows(@seen, @question.experiment().calls())
 
-// `seen` is what the calls of the question's experiment did, as far as the first that was refused.
+  // The answer is read from the witnesses alone, and they're among the calls that were seen.
+  claim every witness in @witnesses { @seen.has(witness) }
+  claim (@answer is none) == @witnesses.any(witness => witness.outcome.refusal is not none)
+  claim if @answer is some(answer) { answer == @question.answer(@witnesses) }
+
 pub fn Experiment.new(number: Int, question: Question, seen: [Observation]) -> Experiment {
+  proved require follows(seen, question.experiment().calls())
+  claim result.number == number and result.question == question and result.seen == seen
+
   last = seen[seen.size - 1]
   if last.outcome.refusal is not none {
-    return Experiment { number, question, witnesses: [last], answer: none }
+    return Experiment { number, question, witnesses: [last], answer: none, seen: proof_only(seen) }
   }
 
   witnesses = question.witnesses(seen)
-  Experiment { number, question, witnesses, answer: question.answer(witnesses) }
+  answer = question.answer(witnesses)
+  Experiment { number, question, witnesses, answer, seen: proof_only(seen) }
 }
 
 pub fn Experiment.rules_out(self, setting: Setting) -> Bool {

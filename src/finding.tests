@@ -1,5 +1,5 @@
 fn answered(question: Question, answer: Answer?) -> Experiment {
-  Experiment { number: 1, question, witnesses: [], answer }
+  Experiment { number: 1, question, witnesses: [], answer, seen: proof_only([]) }
 }
 
 test "a finding narrows to what every answer allows" {
