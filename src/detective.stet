@@ -2,11 +2,11 @@
 import ./calls { Observation, Volume }
 import ./finding { Experiment, Finding }
 import ./lab { Lab }
-import ./layout { BlockSize, block_sizes, max_block_size, max_in_record, max_inline_limit }
+import ./layout { BlockSize, Layout, block_sizes, max_block_size, max_in_record, max_inline_limit }
 import ./question { Answer, Question, Sample }
 import ./search { find_change }
-import ./setting { Topic }
-import ./transcript { is_backed_by, stays_backed, transcript_of }
+import ./setting { Topic, setting_of }
+import ./transcript { is_backed_by, transcript_of }
 
 // Doubling the file's size from here takes fewer experiments than starting from one byte.
 const first_inline_size = 64
@@ -24,16 +24,51 @@ pub type Conclusion {
   pub readonly sectors_seen: Int,
 }
   claim has_each_topic(@findings)
+  claim has_fitting_questions(@findings)
 
 // There's one finding for each topic, in order.
 spec fn has_each_topic(findings: [Finding]) -> Bool {
   findings.size == Topic.all.size and every topic: Topic { findings[Int(topic)].topic == topic }
 }
 
+// Each finding cites only its own topic's experiments, and none that guessed at the block size.
+spec fn has_fitting_questions(findings: [Finding]) -> Bool {
+  every finding in findings {
+    every cited in finding.evidence {
+      cited.question.topic() == finding.topic and has_known_unit(cited.question, findings)
+    }
+  }
+}
+
+// If the question is measured in blocks, their size is the only one that's still open.
+spec fn has_known_unit(question: Question, findings: [Finding]) -> Bool {
+  size = question.unit() else return true
+  findings.get(Int(Topic.block_size)) is some(known) and known.open == [:block_size(size)]
+}
+
 // Every call of every cited experiment is in the transcript, with the same outcome and setup.
 pub spec fn has_real_evidence(findings: [Finding], transcript: [Observation]) -> Bool {
   every finding in findings {
     every cited in finding.evidence { is_backed_by(cited.seen, transcript) }
+  }
+}
+
+// Suppose that the system answers as its settings predict, except perhaps to a question that has
+// the wrong block size. Then each of its four settings stays open, and no other is called exact.
+pub proof fn the_layout_is_kept(conclusion: Conclusion, hidden: Layout) {
+  require every finding in conclusion.findings {
+    every cited in finding.evidence {
+      if cited.answer is not none
+          and (cited.question.unit() else hidden.block_size) == hidden.block_size {
+        cited.answer == cited.question.predict(setting_of(hidden, cited.question.topic()))
+      }
+    }
+  }
+
+  claim every topic: Topic {
+    finding = conclusion.findings[Int(topic)]
+    truth = setting_of(hidden, topic)
+    finding.open.has(truth) and (finding.exact() is none or finding.exact() == truth)
   }
 }
 
@@ -49,6 +84,7 @@ type Detective {
   over_budget: List<Topic> = [],
 }
   claim has_each_topic(@findings)
+  claim has_fitting_questions(@findings)
   claim @lab.budget is not none or @over_budget.is_empty()
   claim has_real_evidence(@findings, @lab.transcript)
   claim every method {
@@ -83,6 +119,8 @@ fn Detective.finding(self, topic: Topic) -> read Finding { @findings[Int(topic)]
 // Runs the question's experiment, unless the answer is already known. Returns none if the budget or
 // the volume is too small for it.
 fn Detective.ask(edit self, question: Question) -> Answer? {
+  require question.unit() is none or question.unit() == exact_block_size(@findings)
+
   topic = question.topic()
   if @finding(topic).foregone_answer(question) is some(answer) { return answer }
 

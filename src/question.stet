@@ -36,6 +36,15 @@ pub fn Question.topic(self) -> Topic {
   }
 }
 
+// The block size that the experiment is measured in. Its prediction is wrong for any other.
+pub fn Question.unit(self) -> BlockSize? {
+  match self {
+    :block_reaches(_) | :fits_record(_) => none
+    :map_cost(file, _) => file.block_size
+    :lands(block_size) => block_size
+  }
+}
+
 pub fn Question.experiment(self) -> Script {
   match self {
     // Whatever the block size, a block starts at `max_block_size`. File a gets one byte of that
