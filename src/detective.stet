@@ -31,11 +31,18 @@ type Detective {
       and @lab.calls_made == old @lab.calls_made + Volume.perform.calls.size
       and @lab.budget == old @lab.budget
   }
+  claim every method {
+    if old @lab.budget is some(limit) { Volume.perform.calls.size <= limit - old @lab.calls_made }
+  }
 
 // This is given nothing but a budget, and can reach nothing but the volume's file calls.
 pub fn investigate(budget: Size?) -> Conclusion uses Volume {
   claim result.calls_made == Volume.perform.calls.size
   claim if budget is some(limit) { result.calls_made <= limit }
+
+  // The budget holds even if this goes on to panic.
+  claim if budget is some(limit) { Volume.perform.calls.size <= limit }
+
   claim if budget is none { result.over_budget.is_empty() }
   claim has_real_evidence(result.findings, transcript_of(Volume.perform.calls))
 

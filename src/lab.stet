@@ -30,6 +30,7 @@ pub fn Lab.run(edit self, calls: [Call]) -> List<Observation>? {
   require calls.first() == :format
   claim @budget == old @budget
   claim @calls_made == old @calls_made + Volume.perform.calls.size
+  claim if old @budget is some(limit) { Volume.perform.calls.size <= limit - old @calls_made }
   claim if result is none { @budget is not none and Volume.perform never called }
   claim @transcript == old @transcript + transcript_of(Volume.perform.calls)
 

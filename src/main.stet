@@ -1,6 +1,7 @@
 // The command line. It chooses the hidden settings, and is the only module that sees both them and
 // the detective.
 import cli
+import io
 import ./calls { Observation, Refusal, Volume }
 import ./detective { investigate }
 import ./layout { BlockSize, InlineLimit, Layout, Mapping, Placement }
@@ -56,6 +57,18 @@ fn unseal(hidden: Layout) {
   Console.print("Placement: {hidden.placement.label}")
 }
 
+fn probe(budget: Size?) {
+  // It prints the report of one investigation and nothing else, and makes no calls of its own.
+  claim investigate.calls.size == 1
+  claim any investigate(given) returned conclusion {
+    given == budget and io.printed() == "{report(conclusion).trim_end()}\n"
+  }
+
+  claim never uses Volume except [investigate]
+
+  Console.print(report(investigate(budget)).trim_end())
+}
+
 // Stops at the first call that's refused, as an experiment does.
 fn repeat(script: Script) {
   script.each_call(call => {
@@ -65,12 +78,21 @@ fn repeat(script: Script) {
   })
 }
 
+// The detective is given the user's budget, so that can't carry a hint of the hidden settings.
+claim before investigate(budget) {
+  not investigate called and any cli.read<Options>(_, _, _, _, _) returned options {
+    options.command is :probe(asked) and asked.budget == budget
+  }
+}
+
+claim never uses Volume except [probe, repeat]
+
 fn main() -> u8 {
   options = cli.read<Options>("deduce") catch e { return cli.report(e) }
   hidden = options.hidden_layout()
   with Volume = FileSystem(hidden, options.volume) {
     match options.command {
-      :probe(probe) => Console.print(report(investigate(probe.budget)).trim_end())
+      :probe(asked) => probe(asked.budget)
       :repeat(script) => repeat(script) catch Refusal(_) { return 1 }
       :unseal => unseal(hidden)
     }

@@ -103,3 +103,36 @@ test "repeating each cited experiment shows the traffic that the report does" wi
     expect compared >= 15
   })
 }
+
+// The whole investigation takes 46 calls, and its last experiment takes 10.
+test "probe keeps to the budget, and may use all of it" with scenarios {
+  (budget, spent, verdict) = each((46, 46, "exactly"), (45, 36, "one of"), (36, 36, "one of"))
+  with_tool(() => {
+    result = run_command("probe {ext2} --budget {budget}")
+    expect result.exit_code == 0 and result.stdout.contains(" and {spent} calls, ")
+    expect result.stdout.contains("\nPlacement: {verdict} first-fit")
+  })
+}
+
+test "a volume has 1 to 4096 MiB, and 1024 unless that's given" with scenarios {
+  with_tool(() => {
+    for volume in [0, 4097] {
+      expect run_command("unseal --volume {volume}").exit_code == 2
+    }
+
+    for (option, size) in [("--volume 1", 1), ("", 1024), ("--volume 4096", 4096)] {
+      // The first block holds the records.
+      room = (size << 20) - 65_536
+      system = "--block-size 65536 --mapping extents:1 {option}"
+      expect run_command("repeat {system} 'append a {room}'").exit_code == 0
+      expect run_command("repeat {system} 'append a {room + 1}'").exit_code == 1
+    }
+  })
+}
+
+test "the seed is 1 unless it's given" with scenarios {
+  with_tool(() => {
+    expect run_command("unseal") == run_command("unseal --seed 1")
+    expect run_command("unseal") != run_command("unseal --seed 2")
+  })
+}

@@ -5,7 +5,7 @@ import ./layout { BlockSize, Mapping }
 import ./question { Answer, Question }
 import ./setting { Setting }
 
-pub fn report(conclusion: Conclusion) -> Text {
+pub fn report(conclusion: Conclusion) -> Text uses nothing {
   var text = ""
   for finding in conclusion.findings {
     text.add("{headline(finding)}\n")
