@@ -28,6 +28,8 @@ pub fn BlockMap.add(self, edit medium: Medium, blocks: Int, run: Run) {
 
 // Returns where the file's blocks `from..to` are.
 pub fn BlockMap.runs(self, edit medium: Medium, from: Int, to: Int) -> List<Run> {
+  claim if (old medium.disk).is_clean() { medium.disk.is_clean() }
+
   match self {
     :pointers(map) => map.runs(edit medium, from, to)
     :extents(map) => map.runs(edit medium, from, to)

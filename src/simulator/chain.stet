@@ -21,6 +21,8 @@ pub fn Chain.add(self, edit medium: Medium, blocks: Int, run: Run) {
 
 // Returns where the file's blocks `from..to` are, which takes a walk from its first.
 pub fn Chain.runs(self, edit medium: Medium, from: Int, to: Int) -> List<Run> {
+  claim if (old medium.disk).is_clean() { medium.disk.is_clean() }
+
   var runs = List<Run>(), link = @root
   for index in 0..to {
     block = medium.disk.load(link, @width)

@@ -17,9 +17,21 @@ pub type Disk {
 
 pub fn Disk.new() -> Disk { Disk {} }
 
+// The disk without the buffers and the traffic of the call that's under way.
+pub spec fn Disk.at_rest(self) -> Disk { Disk { stored: @stored } }
+
+pub spec fn Disk.is_idle(self) -> Bool { identical(self, @at_rest()) }
+
+// The call that's under way has stored nothing.
+pub spec fn Disk.is_clean(self) -> Bool {
+  every _, buffer in @buffers { not buffer.is_dirty }
+}
+
 // Addresses count bytes from the start of the disk. A number can't cross from one sector to
 // another.
 pub fn Disk.load(edit self, address: Int, width: Width) -> Int {
+  claim if (old self).is_clean() { @is_clean() }
+
   @fetch(address / sector_bytes)
   buffer = @buffers[address / sector_bytes]
   at = address % sector_bytes
@@ -55,6 +67,9 @@ pub fn Disk.transfer(edit self, direction: Direction, address: Int, bytes: Int) 
 
 // Ends a call by writing what it changed, and returns its traffic.
 pub fn Disk.commit(edit self) -> Traffic {
+  claim @is_idle()
+  claim if (old self).is_clean() { identical(self, (old self).at_rest()) }
+
   for sector, buffer in @buffers {
     if buffer.is_dirty {
       @stored[sector] = buffer.bytes

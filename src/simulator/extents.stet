@@ -37,6 +37,8 @@ pub fn Extents.add(self, edit medium: Medium, run: Run) {
 
 // Returns where the file's blocks `from..to` are.
 pub fn Extents.runs(self, edit medium: Medium, from: Int, to: Int) -> List<Run> {
+  claim if (old medium.disk).is_clean() { medium.disk.is_clean() }
+
   var runs = List<Run>(), place = @first_place(), index = 0
   while index < to {
     slot = place.advance(edit medium)

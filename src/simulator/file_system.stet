@@ -18,12 +18,24 @@ pub type Mebibytes = Int where 1 <= it <= 4096
 pub type FileSystem { layout: Layout, volume_bytes: Int, medium: Medium }
 
 pub fn FileSystem.new(layout: Layout, volume: Mebibytes) -> FileSystem {
+  claim result.medium.disk.is_idle()
+
   volume_bytes = volume << 20
   FileSystem { layout, volume_bytes, medium: Medium(layout, volume_bytes) }
 }
 
 pub FileSystem is Volume {
   fn perform(edit self, call: Call) -> Outcome {
+    // The lab relies on these when it reuses calls. A read leaves no trace, nor does a refused
+    // call, and nothing from before a `format` lasts beyond it.
+    claim if (old @medium.disk).is_idle() {
+      if result.refusal is not none or call is :read(_, _, _) { identical(self, old self) }
+    }
+
+    claim if call is :format { identical(@medium, Medium(@layout, @volume_bytes)) }
+    claim @layout == old @layout and @volume_bytes == old @volume_bytes
+    claim @medium.disk.is_idle()
+
     space_before = copy @medium.space
     @apply(call) catch refusal {
       @medium.space = space_before
@@ -72,6 +84,10 @@ fn FileSystem.append(edit self, record: Int, bytes: Size) {
 }
 
 fn FileSystem.read(edit self, record: Int, offset: Size, bytes: Size) {
+  claim if (old @medium.disk).is_clean() { @medium.disk.is_clean() }
+  claim identical(@medium.disk.at_rest(), (old @medium.disk).at_rest())
+  claim identical(@medium, Medium { ..old @medium, disk: @medium.disk })
+
   size = @size(record) else fail Refusal.no_such_file
   if @block_count(size) > 0 {
     @transfer(:reading, record, offset, min(offset + bytes, size))
@@ -87,6 +103,8 @@ fn FileSystem.remove(edit self, record: Int) {
 
 // Reads or writes the bytes `from..to` of a file that has blocks.
 fn FileSystem.transfer(edit self, direction: Direction, record: Int, from: Int, to: Int) {
+  claim if (old @medium.disk).is_clean() { @medium.disk.is_clean() }
+
   if from >= to { return }
   block_size = @layout.block_size
   var offset = from

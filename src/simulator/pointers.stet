@@ -24,6 +24,8 @@ pub fn Pointers.add(self, edit medium: Medium, blocks: Int, run: Run) {
 
 // Returns where the file's blocks `from..to` are.
 pub fn Pointers.runs(self, edit medium: Medium, from: Int, to: Int) -> List<Run> {
+  claim if (old medium.disk).is_clean() { medium.disk.is_clean() }
+
   var runs = List<Run>()
   for index in from..to {
     slot = @find_slot(edit medium, index, (edit _held, _parent) => {})
