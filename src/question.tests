@@ -60,3 +60,30 @@ test "the policy predicts where a file lands, even on the smallest volume" {
     }
   }
 }
+
+// A budget or a small volume can send the detective to any of these blocks, so this doesn't follow
+// its choices. It looks at a file's first 33 blocks, and at 64 to 8192 blocks past one of 34.
+test "every mapping predicts the cost of every block that the detective can ask about" {
+  set_time_limit(120s)
+  block_size = each(block_sizes)
+  in_one_piece = Sample { block_size, blocks: 34 + 8192, is_scattered: false }
+  scattered = Sample { block_size, blocks: 33, is_scattered: true }
+  var questions = List.filled_by(33, index => Question.map_cost(scattered, index))
+  for reach in [0, 64, 128, 256, 512, 1024, 2048, 4096, 8192] {
+    questions += List.filled_by(34, index => Question.map_cost(in_one_piece, index + reach))
+  }
+
+  for at, setting in Topic.mapping.settings() {
+    :mapping(mapping) = setting else panic("that's not a mapping")
+    hidden = Layout { block_size, inline_limit: 496, mapping, placement: Placement.all[at % 4] }
+    check_predictions(hidden, 1024, questions)
+  }
+}
+
+test "every inline limit predicts every size of file" {
+  set_time_limit(120s)
+  questions = List.filled_by(497, size => Question.fits_record(size))
+  for inline_limit in 0..=496 {
+    check_predictions(Layout { ..Layout.from_seed(inline_limit), inline_limit }, 1, questions)
+  }
+}
