@@ -7,3 +7,8 @@ limits src/main.stet
   // The seal: only main can build the simulator, and only the lab and main can call it.
   only src/main, src/simulator/ may use src/simulator/
   only src/main, src/lab may use src/calls.Volume
+
+// The exhaustive check takes main's part, and builds the systems that the detective probes.
+limits slow/every_layout.stet
+  may read nothing
+  only slow/every_layout, src/simulator/ may use src/simulator/
