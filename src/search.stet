@@ -18,8 +18,10 @@ pub fn find_change(limit: Size, first: Size, has_changed: fn(Size) -> Bool) -> S
   // The change comes after `low`, and no later than `high`.
   var low = -1, high = limit
   while high - low > 1 {
-    invariant low == -1 or try_at(low) returned false
-    invariant high == limit or try_at(high) returned true
+    // Each end is either outside the range, or a number that was tried.
+    invariant (low == -1 or try_at(low) returned false)
+      and (high == limit or try_at(high) returned true)
+
     invariant every try_at(number) returned is_changed {
       if is_changed { number >= high } else { number <= low }
     }

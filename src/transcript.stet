@@ -44,18 +44,10 @@ pub spec fn follows(seen: [Observation], calls: [Call]) -> Bool {
 pub proof fn stays_backed(seen: [Observation], transcript: [Observation], more: [Observation]) {
   require is_backed_by(seen, transcript)
   claim is_backed_by(seen, transcript + more)
-
-  prove every at in 0..transcript.size { (transcript + more)[..at] == transcript[..at] }
 }
 
 pub proof fn one_more_is_backed(seen: [Observation], transcript: [Observation], next: Observation) {
   require is_backed_by(seen, transcript)
   require next.call is :format or setup(seen) == setup(transcript)
   claim is_backed_by(seen + [next], transcript + [next])
-
-  stays_backed(seen, transcript, [next])
-  prove (transcript + [next])[..transcript.size] == transcript
-  prove (transcript + [next])[transcript.size] == next
-  prove was_observed(transcript + [next], setup(seen), next)
-  prove every at in 0..=seen.size { (seen + [next])[..at] == seen[..at] }
 }
