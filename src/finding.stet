@@ -36,6 +36,13 @@ pub fn Experiment.new(number: Int, question: Question, seen: [Observation]) -> E
 }
 
 pub fn Experiment.rules_out(self, setting: Setting) -> Bool {
+  // The claims below use this, so a slip here would change them too.
+  claim if @answer is none or setting.topic() != @question.topic() {
+    not result
+  } else {
+    result == (@question.predict(setting) != @answer)
+  }
+
   @answer is some(answer) and @question.predict(setting) is some(predicted) and predicted != answer
 }
 
