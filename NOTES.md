@@ -23,6 +23,8 @@
 - An experiment with a refused call is cited, but rules nothing out.
 - Each experiment is read for one answer. So a report may keep a setting open that a closer look at
   the raw sector numbers could rule out.
+- An open finding blames the budget if one of its experiments was skipped, and the volume if one was
+  refused. More calls may not help, since the volume may refuse what was skipped.
 - Mapping and placement are probed only once the block size is exact.
 - The seed is 1 unless it's given. A volume has 1 to 4096 MiB.
 - `probe` exits with 0 even if a finding is open. `repeat` stops at the first refused call, and exits
