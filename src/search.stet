@@ -13,7 +13,9 @@ pub fn find_change(limit: Size, first: Size, has_changed: fn(Size) -> Bool) -> S
   claim every try_at(number) returned is_changed { is_changed == (number >= result) }
 
   // It tries only numbers in the range, and none of them twice.
-  claim before try_at(number) { number < limit and not try_at(number) called }
+  claim before try_at(number) {
+    number < limit and every try_at(earlier) returned _ { earlier != number }
+  }
 
   // The change comes after `low`, and no later than `high`.
   var low = -1, high = limit
@@ -28,6 +30,9 @@ pub fn find_change(limit: Size, first: Size, has_changed: fn(Size) -> Bool) -> S
 
     doubled = if low < first { first } else { max(2 * low, 1) }
     probe = if doubled < high { doubled } else { (low + high) / 2 }
+
+    // Every number that was tried is at an end or beyond it, so this one is new.
+    prove low < probe < high
     if try_at(probe, has_changed) { high = probe } else { low = probe }
   }
 
