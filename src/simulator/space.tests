@@ -39,6 +39,17 @@ fn Bitmap.choose(self, placement: Placement, wanted: Int) -> Run? {
   best
 }
 
+// Lists a set's runs in its order, by emptying a copy.
+fn free_runs(take set: RunSet) -> List<Run> {
+  var runs = List<Run>()
+  while set.first_fitting(1) is some(run) {
+    runs.push(run)
+    set.remove(run)
+  }
+
+  runs
+}
+
 test "free space agrees with a plain bitmap" (placement: Placement, actions: List<Action>) {
   var space = Space.new(placement, blocks), held = List<Run>()
   var bitmap = Bitmap { is_used: List.filled(blocks, false) }
@@ -60,7 +71,8 @@ test "free space agrees with a plain bitmap" (placement: Placement, actions: Lis
       }
     }
 
-    expect space.free == bitmap.holes(0)
+    expect free_runs(space.by_start) == bitmap.holes(0)
+    expect free_runs(space.by_length) == bitmap.holes(0).sorted_by(hole => hole.count)
   }
 }
 
