@@ -171,3 +171,10 @@ test "on the smallest volume, only the mapping can be left open, and it's never 
     }
   }
 }
+
+test "an experiment that the volume refused isn't run again" {
+  hidden = Layout { ..Layout.from_seed(1), block_size: 65_536, mapping: :pointers(20, 4) }
+  evidence = conclusion_for(hidden, 2, none).findings[Int(Topic.mapping)].evidence
+  expect evidence[0].answer is none
+  expect evidence.count(cited => cited.question == evidence[0].question) == 1
+}
