@@ -24,6 +24,7 @@ type Detective {
 }
   claim has_each_topic(@findings)
   claim has_fitting_questions(@findings)
+  claim has_no_repeats(@findings)
   claim @lab.budget is not none or @over_budget.is_empty()
   claim has_real_evidence(@findings, @lab.transcript)
   claim every method {

@@ -178,3 +178,41 @@ test "an experiment that the volume refused isn't run again" {
   expect evidence[0].answer is none
   expect evidence.count(cited => cited.question == evidence[0].question) == 1
 }
+
+// How many bytes the experiment would add to each file.
+fn bytes_appended(experiment: Experiment) -> Map<Char, Int> {
+  var bytes = Map<Char, Int>()
+  for call in experiment.question.experiment().calls() {
+    if call is :append(file, more) { bytes.get_or_insert(file, 0) += more }
+  }
+
+  bytes
+}
+
+fn expect_refusals_heeded(hidden: Layout, volume: Mebibytes, budget: Size?) {
+  experiments = conclusion_for(hidden, volume, budget).findings.flat_map(one => one.evidence)
+  for at, refused in experiments {
+    if refused.answer is not none { continue }
+    for later in experiments[at + 1..] {
+      wanted = bytes_appended(later)
+      expect bytes_appended(refused).any((file, bytes) => (wanted.get(file) else 0) < bytes)
+    }
+  }
+}
+
+test "once the volume has refused some files, no experiment asks for them or longer ones" (
+  hidden: Layout,
+  volume: SmallVolume,
+  budget: Budget?,
+) {
+  expect_refusals_heeded(hidden, volume, budget)
+}
+
+// Generated layouts seldom have blocks so large that a search runs out of room.
+test "refusals are heeded for every mapping, on volumes of a few dozen blocks" {
+  set_time_limit(120s)
+  (block_size, volume) = each((32_768, 1), (65_536, 1), (65_536, 2), (65_536, 3), (65_536, 4))
+  for hidden in sweep().filter(layout => layout.block_size == block_size) {
+    expect_refusals_heeded(hidden, volume, none)
+  }
+}
