@@ -20,7 +20,8 @@
 - Every experiment begins with `format`, which swaps in a blank volume and counts as a call. Calls
   that would rebuild what's already on the volume aren't made again, or counted.
 - An experiment is run only if the budget covers all of it. A cheaper one may still follow.
-- An experiment with a refused call is cited, but rules nothing out.
+- An experiment with a refused call is cited, but rules nothing out. It isn't run again, and nor is
+  one that only makes its files longer.
 - Each experiment is read for one answer. So a report may keep a setting open that a closer look at
   the raw sector numbers could rule out.
 - An open finding blames the budget if one of its experiments was skipped, and the volume if one was

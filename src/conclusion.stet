@@ -11,7 +11,6 @@ pub type Conclusion {
 }
   claim has_each_topic(@findings)
   claim has_fitting_questions(@findings)
-  claim has_no_repeats(@findings)
 
 // There's one finding for each topic, in order.
 spec fn has_each_topic(findings: [Finding]) -> Bool {
@@ -31,17 +30,6 @@ spec fn has_fitting_questions(findings: [Finding]) -> Bool {
 spec fn has_known_unit(question: Question, findings: [Finding]) -> Bool {
   size = question.unit() else return true
   findings.get(Int(Topic.block_size)) is some(known) and known.open == [:block_size(size)]
-}
-
-// No question's experiment was run twice.
-spec fn has_no_repeats(findings: [Finding]) -> Bool {
-  every finding in findings {
-    every later in 0..finding.evidence.size {
-      every earlier in 0..later {
-        finding.evidence[earlier].question != finding.evidence[later].question
-      }
-    }
-  }
 }
 
 // Every call of every cited experiment is in the transcript, with the same outcome and setup.

@@ -24,7 +24,7 @@ type Detective {
 }
   claim has_each_topic(@findings)
   claim has_fitting_questions(@findings)
-  claim has_no_repeats(@findings)
+  claim every finding in @findings { not finding.open.is_empty() }
   claim @lab.budget is not none or @over_budget.is_empty()
   claim has_real_evidence(@findings, @lab.transcript)
   claim every method {
@@ -63,13 +63,14 @@ pub fn investigate(budget: Size?) -> Conclusion uses Volume {
 
 fn Detective.finding(self, topic: Topic) -> read Finding { @findings[Int(topic)] }
 
-// Runs the question's experiment, unless the answer is already known. Returns none if the budget or
-// the volume is too small for it.
+// Runs the question's experiment, unless its outcome is already known. Returns none if the budget
+// or the volume is too small for it.
 fn Detective.ask(edit self, question: Question) -> Answer? {
   require question.unit() is none or question.unit() == exact_block_size(@findings)
 
   topic = question.topic()
   if @finding(topic).foregone_answer(question) is some(answer) { return answer }
+  if @finding(topic).has_no_room_for(question) { return none }
 
   seen = @lab.run(question.experiment().calls()) else {
     _ = @over_budget.push_unique(topic)

@@ -57,9 +57,15 @@ pub type Finding {
       == (setting.topic() == @topic and not @evidence.any(cited => cited.rules_out(setting)))
   }
 
+  // No experiment is cited twice.
+  claim every later in 0..@evidence.size {
+    every earlier in 0..later { @evidence[earlier].question != @evidence[later].question }
+  }
+
 pub fn Finding.new(topic: Topic) -> Finding { Finding { topic, open: topic.settings() } }
 
 pub fn Finding.add(edit self, take experiment: Experiment) {
+  proved require every cited in @evidence { cited.question != experiment.question }
   claim @topic == old @topic and @evidence == old @evidence + [old experiment]
 
   @open.retain(setting => not experiment.rules_out(setting))
@@ -84,8 +90,23 @@ pub fn Finding.exact(self) -> Setting? {
 
 // Returns the answer that every open setting gives, if they agree. There's then no need to ask.
 pub fn Finding.foregone_answer(self, question: Question) -> Answer? {
+  claim every cited in @evidence {
+    if cited.question == question and question.topic() == @topic and cited.answer is not none {
+      @open.is_empty() or result is not none
+    }
+  }
+
   answer = try question.predict(try @open.first())
   if @open.all(setting => question.predict(setting) == answer) { answer } else { none }
+}
+
+// Returns whether the volume has already refused an experiment that needs no more room.
+pub fn Finding.has_no_room_for(self, question: Question) -> Bool {
+  claim every cited in @evidence {
+    if cited.question == question and cited.answer is none { result }
+  }
+
+  @evidence.any(cited => cited.answer is none and question.needs_the_room_of(cited.question))
 }
 
 // If a system answers as its setting predicts, that setting stays open, and no other is called

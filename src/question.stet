@@ -45,6 +45,14 @@ pub fn Question.unit(self) -> BlockSize? {
   }
 }
 
+// If so, a volume that's too small for the other's experiment is too small for this one's.
+pub fn Question.needs_the_room_of(self, other: Question) -> Bool {
+  (:map_cost(file, _), :map_cost(other_file, _)) = (self, other) else return self == other
+  file.is_scattered == other_file.is_scattered
+    and file.block_size == other_file.block_size
+    and file.blocks >= other_file.blocks
+}
+
 pub fn Question.experiment(self) -> Script {
   match self {
     // Whatever the block size, a block starts at `max_block_size`. File a gets one byte of that
