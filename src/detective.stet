@@ -79,8 +79,12 @@ fn Detective.ask(edit self, question: Question) -> Answer? {
 
   experiment = Experiment(@findings.sum(finding => finding.evidence.size) + 1, question, seen)
   edit finding = @findings[Int(topic)]
+  spec was_open = finding.open
   finding.add(experiment)
   if finding.open.is_empty() { panic("the traffic fits no layout of the family") }
+
+  // An exact finding stays as it is, so other experiments can go on relying on the block size.
+  prove was_open.size != 1 or finding.open == was_open
   experiment.answer
 }
 

@@ -57,6 +57,9 @@ pub type Finding {
       == (setting.topic() == @topic and not @evidence.any(cited => cited.rules_out(setting)))
   }
 
+  // No setting is listed twice, which would keep it from being exact.
+  claim every setting in @open { @open.count(other => other == setting) == 1 }
+
   // No experiment is cited twice.
   claim every later in 0..@evidence.size {
     every earlier in 0..later { @evidence[earlier].question != @evidence[later].question }

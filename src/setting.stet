@@ -40,6 +40,7 @@ pub fn setting_of(layout: Layout, topic: Topic) -> Setting {
 // The topic's settings, in the order that a report lists them.
 pub fn Topic.settings(self) -> List<Setting> {
   claim every setting: Setting { result.has(setting) == (setting.topic() == self) }
+  claim every setting in result { result.count(other => other == setting) == 1 }
 
   match self {
     :block_size => all_block_sizes()
