@@ -1,34 +1,31 @@
 # Notes
 
 ## Open questions
-- SPEC.md doesn't say which file systems may be hidden. The program knows one family of them, which
-  README.md lists, and "exact" means that no other setting of that family fits the evidence.
-- SPEC.md doesn't say where the sealed system comes from. It's simulated inside the program, and a
-  seed or the command's options choose its settings.
-- SPEC.md gives no number for "few operations". The program counts file calls, and the user may set
-  a budget for them. It doesn't count sectors, so telling a pointer's width with 64 KiB blocks writes
-  a file of over 512 MiB. Should sectors count too?
-- Should a finding use all that the raw sector numbers show? It doesn't now, so
-  `--volume 512 --block-size 65536 --mapping pointers:12:4` leaves the pointer's width open, and
-  blames the volume. A 5 MB file would settle it, by which sector of the map block is read. That would
-  save room, but rely on how pointers lie within a block.
-- Should a larger budget always tell at least as much? It doesn't now. With
-  `--block-size 65536 --inline-limit 117 --mapping extents:7`, 51 calls find the mapping exactly, and
-  52 leave four open, since they're spent on a dearer experiment. Stopping at the first experiment
-  that doesn't fit would cure that, but would leave calls unused.
-- Should the simulator remember its place in a chain or a list of extents? Each call now walks the
-  file's map from its start, as its traffic shows. So in `repeat`, growing two files by 20,000 blocks
-  each, a block at a time, takes 5 to 10 seconds, and twice as many take four times as long.
+None.
 
 ## Rules that must always hold
 1. Findings come only from file calls and the sector traffic that they cause.
 2. A setting that's reported as exact is the hidden setting.
 3. When the evidence fits several settings, the report keeps all of them open.
 4. Each finding cites experiments, and repeating one gives the traffic that the report shows.
-5. It uses few calls, and never more than the budget that I gave it.
-6. With enough room and no budget, it finds all four settings exactly.
+5. `probe` uses few calls, and never more than the budget that I gave it.
+6. With enough room and no budget, `probe` finds all four settings exactly.
+7. `explain` lists a value exactly when some layout with that value gives the whole trace, so a true
+   trace never loses the real setting.
+8. The seed and the options that hide settings have no effect on what `explain` and `suggest` print.
+9. Whichever fitting layout is the real one, running a suggested experiment rules out at least one
+   more layout.
 
 ## Other rules
+- "Exact" means that no other setting of README.md's family fits. The sealed system is simulated.
+- "Few operations" counts calls, and not the sectors that they move.
+- A call may walk its file's whole map.
+- Under any policy, a write that fits in no hole takes the longest one, and places the rest anew.
+- The seed is 1 unless it's given. A volume has 1 to 4096 MiB.
+- `probe` exits with 0 even if a finding is open. `repeat` stops at the first refused call, and exits
+  with 1. A wrong command line exits with 2.
+
+### `probe`
 - Every experiment begins with `format`, which swaps in a blank volume and counts as a call. Calls
   that would rebuild what's already on the volume aren't made again, or counted.
 - An experiment is run only if the budget covers all of it. A cheaper one may still follow.
@@ -39,7 +36,18 @@
 - An open finding blames the budget if one of its experiments was skipped, and the volume if one was
   refused. More calls may not help, since the volume may refuse what was skipped.
 - Mapping and placement are probed only once the block size is exact.
-- Under any policy, a write that fits in no hole takes the longest one, and places the rest anew.
-- The seed is 1 unless it's given. A volume has 1 to 4096 MiB.
-- `probe` exits with 0 even if a finding is open. `repeat` stops at the first refused call, and exits
-  with 1. A wrong command line exits with 2.
+
+### `explain` and `suggest`
+- A trace has one call on each line, as `repeat` prints it, except that a range may be written in
+  pieces. So extra spaces, leading zeros, `32-32` and `wrote 32, wrote 33` make a line bad. Lines may
+  end in CR LF. Blank lines, and those whose first character is `#`, are skipped but numbered.
+- The first call must be `format`, and so must one that follows a refused call.
+- A layout fits if it gives each call just the recorded sectors, in order, and the recorded refusal.
+- A bad line exits with 2, even if no layout fitted the lines before it, and so does input that can't
+  be read. A trace that fits no layout exits with 1. Both name the line, and print nothing else.
+- A finding cites the experiments that shortened its list. A mapping is explained only if the block
+  size is exact too. An experiment is shown as far as its last line that ruled out a layout.
+- On a volume of 1024 MiB or more, at most 40 suggested experiments make every finding exact.
+- `suggest` prints nothing once one layout is left. On a smaller volume it may know no experiment
+  that would help. It then says so on standard error, and exits with 0.
+- With 2,000 calls on files of up to 4 MiB, each command takes a few seconds at most.
