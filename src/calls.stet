@@ -61,3 +61,18 @@ pub Observation is Shown {
     "{@call} -> {@outcome.traffic}{ending}"
   }
 }
+
+// Reads a line that `deduce repeat` prints.
+pub fn Observation.parse(line: Str) -> Observation? {
+  (call_text, some(outcome_text)) = line.cut_text(" -> ") else return none
+  call = try Call.parse(call_text.words().list())
+  if call_text != "{call}" { return none }
+
+  (traffic_text, reason) = outcome_text.cut_text(", refused: ")
+  var outcome = Outcome { traffic: try Traffic.parse(traffic_text) }
+  if reason is some(message) {
+    outcome.refusal = try Refusal.all.first_where(refusal => refusal.message == message)
+  }
+
+  Observation { call, outcome }
+}

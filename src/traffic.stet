@@ -55,6 +55,38 @@ pub Traffic is Shown {
   }
 }
 
+// Reads traffic as it's shown, except that a range may be in pieces, as in "wrote 32, 33-35".
+pub fn Traffic.parse(text: Str) -> Traffic? {
+  var traffic = Traffic()
+  if text == "no traffic" { return traffic }
+
+  var direction: Direction? = none
+  for item in text.split_text(", ") {
+    (before, after) = item.cut(' ')
+    if after is not none {
+      turned = try Direction.all.first_where(other => other.verb == before and other != direction)
+      direction = turned
+    }
+
+    (first, last) = try parse_range(after else before)
+    traffic.add(try direction, first, last - first + 1)
+  }
+
+  traffic
+}
+
+fn parse_range(text: Str) -> (Size, Size)? {
+  (from, to) = text.cut('-')
+  first = try parse_sector(from)
+  last = try parse_sector(to else return (first, first))
+  if first < last { (first, last) } else { none }
+}
+
+fn parse_sector(digits: Str) -> Size? {
+  if digits.size > 1 and digits.starts_with("0") { return none }
+  Size.of(try digits.parse_digits(10))
+}
+
 test "neighboring transfers are joined, in one direction only" {
   var traffic = Traffic()
   expect "{traffic}" == "no traffic"
