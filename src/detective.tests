@@ -1,6 +1,6 @@
-import ./layout { Layout, Mapping, Placement }
+import ./layout { Layout, Mapping, Mebibytes, Placement }
 import ./setting { Setting, setting_of }
-import ./simulator/file_system { FileSystem, Mebibytes }
+import ./simulator/file_system { FileSystem }
 
 type Budget = Int where 0 <= it <= 120
 type SmallVolume = Int where 1 <= it <= 8

@@ -44,6 +44,11 @@ pub data Layout {
   placement: Placement,
 }
 
+// A volume's size. The smallest has room for the detective's fixed experiments, even with the
+// largest blocks. The largest is enough to tell all layouts apart, and keeps a chain table within
+// 64 MiB.
+pub type Mebibytes = Int where 1 <= it <= 4096
+
 pub const block_sizes: List<BlockSize> = [512, 1024, 2048, 4096, 8192, 16_384, 32_768, 65_536]
 pub const widths: List<Width> = [4, 8]
 

@@ -4,10 +4,10 @@ import cli
 import io
 import ./calls { Observation, Refusal, Volume }
 import ./detective { investigate }
-import ./layout { BlockSize, InlineLimit, Layout, Mapping, Placement }
+import ./layout { BlockSize, InlineLimit, Layout, Mapping, Mebibytes, Placement }
 import ./report { report }
 import ./script { Script }
-import ./simulator/file_system { FileSystem, Mebibytes }
+import ./simulator/file_system { FileSystem }
 
 // Deduces a sealed file system's layout from its disk traffic.
 data Options {

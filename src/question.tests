@@ -2,9 +2,9 @@
 // tests check that, on the simulator's real traffic.
 import ./calls { Volume }
 import ./lab { Lab }
-import ./layout { InlineLimit, Layout, block_sizes }
+import ./layout { InlineLimit, Layout, Mebibytes, block_sizes }
 import ./setting { setting_of }
-import ./simulator/file_system { FileSystem, Mebibytes }
+import ./simulator/file_system { FileSystem }
 
 fn check_predictions(hidden: Layout, volume: Mebibytes, questions: [Question]) {
   var lab = Lab(none)

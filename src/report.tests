@@ -1,8 +1,8 @@
 import ./calls { Call, Observation, Volume }
 import ./detective { investigate }
-import ./layout { Layout, Placement }
+import ./layout { Layout, Mebibytes, Placement }
 import ./script { Script }
-import ./simulator/file_system { FileSystem, Mebibytes }
+import ./simulator/file_system { FileSystem }
 
 type Budget = Int where 0 <= it <= 120
 type SmallVolume = Int where 1 <= it <= 8

@@ -11,13 +11,9 @@ const in_use_field = 0
 const size_field = 8
 const body_field = 16
 
-// The smallest has room for the detective's fixed experiments, even with the largest blocks. The
-// largest is enough to tell all layouts apart, and keeps a chain table within 64 MiB.
-pub type Mebibytes = Int where 1 <= it <= 4096
-
 pub type FileSystem { layout: Layout, volume_bytes: Int, medium: Medium }
 
-pub fn FileSystem.new(layout: Layout, volume: Mebibytes) -> FileSystem {
+pub fn FileSystem.new(layout: Layout, volume: layout.Mebibytes) -> FileSystem {
   claim result.medium.disk.is_idle()
 
   volume_bytes = volume << 20
