@@ -2,14 +2,22 @@
 //
 // This follows the simulator's rules, and its tests compare the two. The simulator itself is
 // sealed, and is too slow to run for thousands of layouts, since it stores every pointer.
-import /src/calls { Call, FileName, Outcome, Refusal }
-import /src/layout { BlockSize, InlineLimit, Mapping, Mebibytes, Placement, sector_bytes }
+import /src/calls { Call, FileName, Observation, Outcome, Refusal }
+import /src/layout { BlockSize, InlineLimit, Layout, Mapping, Mebibytes, Placement, sector_bytes }
 import /src/traffic { Direction, Traffic }
 import ./file_map { Blocks, FileMap, table_sector }
 import ./free_list { FreeList }
 
 // A layout without its inline limit.
 pub data Shape { block_size: BlockSize, mapping: Mapping, placement: Placement }
+
+pub fn Shape.with_limit(self, inline_limit: InlineLimit) -> Layout {
+  Layout { block_size: @block_size, inline_limit, mapping: @mapping, placement: @placement }
+}
+
+pub fn Shape.of(layout: Layout) -> Shape {
+  Shape { block_size: layout.block_size, mapping: layout.mapping, placement: layout.placement }
+}
 
 pub type Replica {
   pub readonly shape: Shape,
@@ -42,6 +50,15 @@ pub fn Replica.predict(edit self, call: Call, inline_limit: InlineLimit) -> Outc
     :read(name, offset, bytes) => @read(name, offset, bytes) catch reason { @refuse(name, reason) }
     :remove(name) => @remove(name) catch reason { @refuse(name, reason) }
   }
+}
+
+// Returns whether the limit agrees with what a call shows of it, whatever the other settings are.
+// Bytes that stay in the record go straight to it. Any others are written before it, or refused.
+pub fn Replica.allows_limit(self, seen: Observation, inline_limit: InlineLimit) -> Bool {
+  :append(name, bytes) = seen.call else return true
+  size = (@files.get(name)?.size else 0) + bytes
+  stayed = seen.outcome.traffic.first_written() == record_sector(name)
+  bytes == 0 or stayed == (size <= inline_limit)
 }
 
 fn Replica.append(edit self, name: FileName, bytes: Size, inline_limit: InlineLimit) -> Outcome {

@@ -1,14 +1,13 @@
 import random
-import /src/calls { Observation, Volume }
-import /src/layout { Layout }
+import /src/calls { Volume }
 import /src/script { Script }
 import /src/simulator/file_system { FileSystem }
 import /src/samples { random_call }
 
 // Makes each call on both, with a `format` after any that's refused, and returns the refusals.
 fn compare(layout: Layout, volume: Mebibytes, calls: [Call]) -> List<Refusal> {
-  Layout { block_size, inline_limit, mapping, placement } = layout
-  var replica = Replica(Shape { block_size, mapping, placement }, volume)
+  inline_limit = layout.inline_limit
+  var replica = Replica(Shape.of(layout), volume)
   var refusals = List<Refusal>()
   with Volume = FileSystem(layout, volume) {
     for call in calls {
