@@ -4,8 +4,10 @@ import cli
 import io
 import ./calls { Observation, Refusal, Volume }
 import ./detective { investigate }
+import ./explanation { Explanation, NoFit }
 import ./layout { BlockSize, InlineLimit, Layout, Mapping, Mebibytes, Placement }
-import ./report { report }
+import ./recording { BadLine, Recording }
+import ./report { report, trace_report }
 import ./script { Script }
 import ./simulator/file_system { FileSystem }
 
@@ -24,6 +26,7 @@ type Command =
   | probe(Probe)           // run experiments, and print the findings with their evidence
   | repeat(calls: Script)  // make an experiment's calls, and print their traffic
   | unseal                 // print the hidden settings
+  | explain                // read a trace from standard input, and print what it shows
 
 data Probe {
   budget: Size?,  // make at most this many calls
@@ -78,6 +81,25 @@ fn repeat(script: Script) {
   })
 }
 
+// Reads a trace from standard input, and prints what `respond` makes of it.
+fn with_trace(volume: Mebibytes, respond: fn(Explanation)) -> u8 {
+  input = io.read_stdin() catch e { return io.report(2, "deduce: {e}") }
+  recording = Recording.parse(input.utf8_lossy()) catch BadLine(bad) {
+    return io.report(2, "deduce: line {bad.number}: {bad.flaw.message}")
+  }
+
+  explanation = Explanation(recording, volume) catch NoFit(misfit) {
+    return io.report(1, "deduce: line {misfit.line}: no layout gives the trace as far as this")
+  }
+
+  respond(explanation)
+  0
+}
+
+fn explain(volume: Mebibytes) -> u8 {
+  with_trace(volume, explanation => Console.print(trace_report(explanation).trim_end()))
+}
+
 // The detective is given the user's budget, so that can't carry a hint of the hidden settings.
 claim before investigate(budget) {
   not investigate called and any cli.read<Options>(_, _, _, _, _) returned options {
@@ -95,6 +117,7 @@ fn main() -> u8 {
       :probe(asked) => probe(asked.budget)
       :repeat(script) => repeat(script) catch Refusal(_) { return 1 }
       :unseal => unseal(hidden)
+      :explain => return explain(options.volume)
     }
   }
 

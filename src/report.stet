@@ -1,14 +1,18 @@
-// Words a conclusion: first the findings, and then the experiments that they cite.
+// Words a conclusion or an explanation: first the findings, and then the experiments that they
+// cite.
 import ./detective { Conclusion }
+import ./explanation { Explanation }
 import ./finding { Experiment, Finding }
 import ./layout { BlockSize, Mapping }
 import ./question { Answer, Question }
-import ./setting { Setting }
+import ./script { Script }
+import ./setting { Setting, Topic }
 
 pub fn report(conclusion: Conclusion) -> Text uses nothing {
   var text = ""
   for finding in conclusion.findings {
-    text.add("{headline(finding)}\n")
+    numbers = finding.evidence.map(cited => cited.number)
+    text.add("{headline(finding.topic, finding.open, numbers)}\n")
     for remark in remarks(finding, conclusion) { text.add("  {remark}\n") }
   }
 
@@ -24,17 +28,41 @@ pub fn report(conclusion: Conclusion) -> Text uses nothing {
   text
 }
 
-fn headline(finding: Finding) -> Text {
-  verdict = if finding.exact() is none { "one of" } else { "exactly" }
-  settings = with_ranges(finding.open.map(setting => label(setting)))
-  numbers = with_ranges(finding.evidence.map(cited => Label { number: cited.number }))
-  cited = match finding.evidence.size {
+pub fn trace_report(explanation: Explanation) -> Text uses nothing {
+  var text = ""
+  block_size = explanation.block_size()
+  for shortlist in explanation.shortlists {
+    text.add("{headline(shortlist.topic, shortlist.open, shortlist.cited)}\n")
+    if shortlist.open is [only] and (only is not :mapping(_) or block_size is not none) {
+      for remark in meaning(only, block_size) { text.add("  {remark}\n") }
+    }
+  }
+
+  var family = 1
+  for topic in Topic.all { family *= topic.settings().size }
+  fitting = explanation.candidates.count()
+  text.add("\nLayouts that fit: {fitting.with_commas()} of {family.with_commas()}\n")
+
+  for excerpt in explanation.excerpts {
+    text.add("\nExperiment {excerpt.number}: from line {excerpt.first_line}\n")
+    text.add("  calls: {Script.of(excerpt.calls)}\n")
+    for seen in excerpt.telling { text.add("  saw:   {seen}\n") }
+  }
+
+  text
+}
+
+fn headline(topic: Topic, open: [Setting], experiments: [Int]) -> Text {
+  verdict = if open.size == 1 { "exactly" } else { "one of" }
+  settings = with_ranges(open.map(setting => label(setting)))
+  numbers = with_ranges(experiments.map(number => Label { number }))
+  cited = match experiments.size {
     0 => "no experiments"
     1 => "experiment {numbers}"
     else => "experiments {numbers}"
   }
 
-  "{finding.topic.title}: {verdict} {settings} ({cited})"
+  "{topic.title}: {verdict} {settings} ({cited})"
 }
 
 // Says what an exact finding means, or why a finding is still open.
