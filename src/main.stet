@@ -2,6 +2,7 @@
 // the detective.
 import cli
 import io
+import ./advice { next_experiment }
 import ./calls { Observation, Refusal, Volume }
 import ./detective { investigate }
 import ./explanation { Explanation, NoFit }
@@ -27,6 +28,7 @@ type Command =
   | repeat(calls: Script)  // make an experiment's calls, and print their traffic
   | unseal                 // print the hidden settings
   | explain                // read a trace from standard input, and print what it shows
+  | suggest                // read a trace from standard input, and print an experiment to run next
 
 data Probe {
   budget: Size?,  // make at most this many calls
@@ -100,6 +102,16 @@ fn explain(volume: Mebibytes) -> u8 {
   with_trace(volume, explanation => Console.print(trace_report(explanation).trim_end()))
 }
 
+fn suggest(volume: Mebibytes) -> u8 {
+  with_trace(volume, explanation => {
+    if next_experiment(explanation.candidates) is some(script) {
+      Console.print("{script}")
+    } else if explanation.candidates.count() > 1 {
+      Log.line("deduce: no experiment that it knows would narrow this on so small a volume")
+    }
+  })
+}
+
 // The detective is given the user's budget, so that can't carry a hint of the hidden settings.
 claim before investigate(budget) {
   not investigate called and any cli.read<Options>(_, _, _, _, _) returned options {
@@ -118,6 +130,7 @@ fn main() -> u8 {
       :repeat(script) => repeat(script) catch Refusal(_) { return 1 }
       :unseal => unseal(hidden)
       :explain => return explain(options.volume)
+      :suggest => return suggest(options.volume)
     }
   }
 

@@ -299,6 +299,7 @@ test "an empty trace leaves everything open" with scenarios {
 }
 
 test "a trace that fits no layout names the line by which none is left" with scenarios {
+  command = each("explain", "suggest")
   (input, line) = each(
     (
       "format -> no traffic\nappend a 100 -> read 1, wrote 1\n\nformat -> no traffic\nappend a 50 -> read 1, wrote 32, 1\nread a 0 1 -> read 1, 32\n",
@@ -311,11 +312,12 @@ test "a trace that fits no layout names the line by which none is left" with sce
 
   with_tool(() => {
     stderr = "deduce: line {line}: no layout gives the trace as far as this\n"
-    expect run_command("explain", input) == CommandResult { exit_code: 1, stderr }
+    expect run_command(command, input) == CommandResult { exit_code: 1, stderr }
   })
 }
 
 test "a bad line is named, even after one that fits no layout" with scenarios {
+  command = each("explain", "suggest")
   (input, problem) = each(
     (
       "format -> no traffic\nread a 0 1 -> read 1, refused: there's no such file\n# and again\nappend a 10 -> read 1, wrote 1\n",
@@ -329,7 +331,7 @@ test "a bad line is named, even after one that fits no layout" with scenarios {
   )
 
   with_tool(() => {
-    expect run_command("explain", input)
+    expect run_command(command, input)
       == CommandResult { exit_code: 2, stderr: "deduce: {problem}\n" }
   })
 }
@@ -359,5 +361,57 @@ test "an exact mapping has no sentences while the block size is open" with scena
 
   with_tool(() => {
     expect run_command("explain --volume 1", input).stdout.starts_with(findings)
+  })
+}
+
+test "suggest prints nothing once one layout is left" with scenarios {
+  with_tool(() => {
+    expect run_command("suggest", settling_trace) == CommandResult {}
+  })
+}
+
+// Runs each suggestion by `repeat`, and returns the trace and what the last `suggest` did.
+fn follow_suggestions(system: Str, volume: Int) -> (Text, CommandResult) {
+  var trace = ""
+  for _ in 0..=40 {
+    result = run_command("suggest --volume {volume}", trace)
+    [calls] = result.stdout.lines() else return (trace, result)
+    expect calls.starts_with("format; ") and result.exit_code == 0 and result.stderr == ""
+    trace.add(run_command("repeat {system} --volume {volume} '{calls}'").stdout)
+  }
+
+  panic("40 rounds weren't enough")
+}
+
+test "following the suggestions settles a system like ext2" with scenarios {
+  with_tool(() => {
+    (trace, last) = follow_suggestions(ext2, 1024)
+    expect last == CommandResult {}
+    lines = run_command("explain", trace).stdout.lines().map(line => copy line.cut_text(" (").0)
+    expect lines.filter(line => line.contains(": exactly ")) == [
+      "Block size: exactly 4096",
+      "Inline limit: exactly 60",
+      "Mapping: exactly pointers:12:4",
+      "Placement: exactly first-fit",
+    ]
+  })
+}
+
+test "suggest says so when a small volume leaves it no experiment" with scenarios {
+  with_tool(() => {
+    (trace, last) = follow_suggestions("--block-size 65536 --mapping pointers:20:4", 1)
+    stderr = "deduce: no experiment that it knows would narrow this on so small a volume\n"
+    expect last == CommandResult { stderr }
+    expect run_command("explain --volume 1", trace).stdout
+      .contains("Mapping: one of pointers:15..32:4, pointers:15..32:8, extents:8..32 (")
+  })
+}
+
+test "the seed and the hidden settings don't change what a trace shows" with scenarios {
+  command = each("explain", "suggest")
+  hidden = each("--seed 9", ext2, "--block-size 512 --mapping chain:8 --placement next-fit")
+  with_tool(() => {
+    input = "format -> no traffic\nappend a 512 -> read 1, wrote 32, 1\n"
+    expect run_command("{command} {hidden}", input) == run_command(command, input)
   })
 }

@@ -85,7 +85,7 @@ pub fn Question.experiment(self) -> Script {
   }
 }
 
-fn Sample.setup(self) -> List<Step> {
+pub fn Sample.setup(self) -> List<Step> {
   if not @is_scattered {
     return Script.of([:format, :append('a', @blocks * @block_size)]).steps
   }

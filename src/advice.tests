@@ -1,0 +1,98 @@
+// These tests run the suggestions on the simulator.
+import random
+import ./calls { Observation }
+import ./layout { Mapping }
+import ./samples { random_trace, record }
+
+const most_rounds = 19
+
+type LargeVolume = Int where 1024 <= it <= 4096
+type SmallVolume = Int where 1 <= it <= 8
+type FewCalls = Int where 0 <= it <= 6
+
+// Returns what `repeat` would print.
+fn run(hidden: Layout, volume: Mebibytes, script: Script) -> List<Observation> {
+  calls = script.calls()
+  expect calls.first() == :format and calls.count(call => call == :format) == 1
+  trace = record(hidden, volume, calls)
+  refused = trace.find_where(seen => seen.outcome.refusal is not none) else return trace
+  trace[..=refused]
+}
+
+// Follows the suggestions from a random trace until there's none, and returns what's left.
+fn follow(seed: Int, volume: Mebibytes, calls: FewCalls) -> Candidates {
+  var rng = random.new(seed), candidates = Candidates(volume), rounds = 0
+  hidden = Layout.from_seed(seed)
+  for seen in random_trace(edit rng, hidden, volume, calls) { candidates.narrow(seen) }
+  while next_experiment(candidates) is some(script) {
+    before = candidates.count()
+    for seen in run(hidden, volume, script) { candidates.narrow(seen) }
+    expect 0 < candidates.count() < before
+    rounds += 1
+  }
+
+  expect volume < 1024 or rounds <= most_rounds
+  expect candidates.shapes().has(Shape.of(hidden)) and candidates.limits.has(hidden.inline_limit)
+  candidates
+}
+
+test "with room, the suggestions leave one layout, from any trace" (
+  seed: Int,
+  volume: LargeVolume,
+  calls: FewCalls,
+) {
+  expect follow(seed, volume, calls).count() == 1
+}
+
+test "on a small volume, each one helps, and only the mapping may stay open" (
+  seed: Int,
+  volume: SmallVolume,
+  calls: FewCalls,
+) {
+  left = follow(seed, volume, calls)
+  expect left.count() == left.values(:mapping).size
+}
+
+// Takes each of `layouts` as the real one, and returns the most rounds that any of them needs.
+fn rounds_to_settle(candidates: Candidates, layouts: [Layout]) -> Int {
+  expect candidates.count() == layouts.size
+  script = next_experiment(candidates) else {
+    expect layouts.size == 1
+    return 0
+  }
+
+  var most = 0
+  volume = candidates.volume
+  for _, alike in layouts.group_by(
+    layout => "{run(layout, volume, script).map(seen => "{seen}")}"
+  ) {
+    expect alike.size < layouts.size
+    var next = copy candidates
+    for seen in run(alike[0], volume, script) { next.narrow(seen) }
+    most = max(most, rounds_to_settle(next, alike))
+  }
+
+  most + 1
+}
+
+fn candidates_after(hidden: Layout, volume: Mebibytes, calls: [Call]) -> Candidates {
+  var candidates = Candidates(volume)
+  for seen in record(hidden, volume, calls) { candidates.narrow(seen) }
+  candidates
+}
+
+test "every block size, mapping and placement is settled, whichever is the real one" {
+  set_time_limit(120s)
+  volume = each(1024, 4096)
+  hidden = Layout { ..Layout.from_seed(1), inline_limit: 496 }
+  candidates = candidates_after(hidden, volume, [:append('a', 496)])
+  layouts = candidates.shapes().map(shape => shape.with_limit(496))
+  expect layouts.size == 3200 and rounds_to_settle(candidates, layouts) <= most_rounds - 9
+}
+
+test "every inline limit is settled in 9 rounds, whichever is the real one" {
+  hidden = Layout { block_size: 512, inline_limit: 0, mapping: :chain(8), placement: :best_fit }
+  candidates = candidates_after(hidden, 1024, Question.lands(512).experiment().calls())
+  layouts = candidates.limits.map(inline_limit => Layout { ..hidden, inline_limit })
+  expect layouts.size == 497 and rounds_to_settle(candidates, layouts) == 9
+}
