@@ -21,6 +21,20 @@ for seed in $(seq 1 200); do expect_exact --seed "$seed"; done
 # This layout needs the largest experiment, which is a file of 514 MiB.
 expect_exact --block-size 65536 --mapping pointers:32:8 --volume 515
 
+# Runs what suggest prints until it prints nothing, and compares the findings in the same way.
+for seed in $(seq 1 20); do
+  : > trace
+  for _ in $(seq 1 40); do
+    calls=$("$PROGRAM" suggest < trace)
+    [ -n "$calls" ] || break
+    "$PROGRAM" repeat --seed "$seed" "$calls" >> trace
+  done
+
+  "$PROGRAM" unseal --seed "$seed" > hidden
+  "$PROGRAM" explain < trace | sed -n 's/: exactly \([^ ]*\) .*/: \1/p' > found
+  diff hidden found || { echo "the suggestions didn't settle seed $seed"; exit 1; }
+done
+
 # The largest file: one that nearly fills the largest volume with the smallest blocks.
 for mapping in chain:8 extents:1; do
   "$PROGRAM" repeat --volume 4096 --block-size 512 --mapping "$mapping" \
