@@ -16,6 +16,17 @@ const wide_in_sector = sector_bytes / 8
 
 // Returns none if no experiment that it knows would tell any two candidates apart.
 pub fn next_experiment(candidates: Candidates) -> Script? uses nothing {
+  // Whichever candidate is the real one, another would have given something else.
+  claim every real: Layout {
+    if result is some(script) {
+      any rival: Layout {
+        candidates.has(rival)
+          and outcomes(rival, candidates.volume, script.calls())
+            != outcomes(real, candidates.volume, script.calls())
+      }
+    }
+  }
+
   proposals(candidates).first_where(script => divides(candidates, script.calls()))
 }
 
@@ -57,6 +68,14 @@ fn mapping_proposals(open: [Setting], block_size: BlockSize) -> List<Script> {
 
 // Returns whether it found two candidates that give the calls different outcomes.
 fn divides(candidates: Candidates, calls: [Call]) -> Bool {
+  claim if result {
+    any one: Layout, other: Layout {
+      candidates.has(one)
+        and candidates.has(other)
+        and outcomes(one, candidates.volume, calls) != outcomes(other, candidates.volume, calls)
+    }
+  }
+
   shapes = candidates.shapes()
   (some(shape), some(lowest), some(highest)) =
     (shapes.first(), candidates.limits.first(), candidates.limits.last()) else return false

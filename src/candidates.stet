@@ -4,9 +4,11 @@
 // that whatever the other settings are. So the layouts that fit are every pairing of some shapes
 // with some limits, and those limits all lead to the same state. One replica stands for them all.
 import ./calls { Observation }
-import ./layout { InlineLimit, Layout, Mebibytes, Placement, block_sizes, max_inline_limit }
+import ./layout {
+  BlockSize, InlineLimit, Layout, Mapping, Mebibytes, Placement, block_sizes, max_inline_limit,
+}
 import ./replica/replica { Replica, Shape }
-import ./setting { Setting, Topic }
+import ./setting { Setting, Topic, setting_of }
 
 pub type Candidates {
   pub readonly volume: Mebibytes,
@@ -15,23 +17,66 @@ pub type Candidates {
 }
   claim @limits.is_empty() == @replicas.is_empty()
 
+pub spec fn Candidates.has(self, layout: Layout) -> Bool {
+  @limits.has(layout.inline_limit)
+    and any replica in @replicas { replica.shape == Shape.of(layout) }
+}
+
 pub fn Candidates.new(volume: Mebibytes) -> Candidates {
-  var replicas = List<Replica>()
-  for block_size in block_sizes {
-    for setting in Topic.mapping.settings() {
-      :mapping(mapping) = setting else panic("that's not a mapping")
-      for placement in Placement.all {
-        replicas.push(Replica(Shape { block_size, mapping, placement }, volume))
+  claim result.volume == volume and result.count() > 0
+  claim every layout: Layout { result.has(layout) }
+
+  shapes = all_shapes()
+  replicas = shapes.map(shape => Replica(shape, volume))
+  prove every at in 0..shapes.size { replicas[at].shape == shapes[at] }
+  prove every layout: Layout { shapes.has(Shape.of(layout)) }
+  prove shapes.has(Shape { block_size: 512, mapping: :chain(4), placement: :first_fit })
+  limits = List.filled_by(max_inline_limit + 1, limit => InlineLimit(limit))
+  prove every limit: InlineLimit { limits[limit] == limit }
+  Candidates { volume, limits, replicas }
+}
+
+fn all_shapes() -> List<Shape> {
+  claim every shape: Shape { result.has(shape) }
+
+  mappings = Topic.mapping.settings().filter_map(setting => {
+    if setting is :mapping(mapping) { mapping } else { none }
+  })
+
+  prove every mapping: Mapping {
+    Topic.mapping.settings().has(:mapping(mapping)) and mappings.has(mapping)
+  }
+
+  prove every size: BlockSize { block_sizes.has(size) }
+  prove every placement: Placement { Placement.all.has(placement) }
+  var shapes = List<Shape>()
+  for sizes_done, block_size in block_sizes {
+    invariant every shape: Shape {
+      if block_sizes[..sizes_done].has(shape.block_size) { shapes.has(shape) }
+    }
+
+    for done, mapping in mappings {
+      invariant every shape: Shape {
+        if block_sizes[..sizes_done].has(shape.block_size)
+            or (shape.block_size == block_size and mappings[..done].has(shape.mapping)) {
+          shapes.has(shape)
+        }
       }
+
+      shapes.append(Placement.all.map(placement => Shape { block_size, mapping, placement }))
     }
   }
 
-  limits = List.filled_by(max_inline_limit + 1, limit => InlineLimit(limit))
-  Candidates { volume, limits, replicas }
+  shapes
 }
 
 // Keeps the layouts that would give this outcome next. Only `format` may follow a refused call.
 pub fn Candidates.narrow(edit self, seen: Observation) {
+  claim @volume == old @volume
+  claim every layout: Layout {
+    if @has(layout) { (old self).has(layout) }
+  }
+
   // Every replica has files of the same sizes, so any can speak for the limits.
   first = @replicas.first() else return
   @limits.retain(limit => first.allows_limit(seen, limit))
@@ -39,6 +84,10 @@ pub fn Candidates.narrow(edit self, seen: Observation) {
   var kept = 0
   if @limits.first() is some(limit) {
     for at in 0..@replicas.size {
+      invariant every replica in @replicas {
+        any was in old @replicas { was.shape == replica.shape }
+      }
+
       if @replicas[at].predict(seen.call, limit) != seen.outcome { continue }
       @replicas.swap(kept, at)
       kept += 1
@@ -55,10 +104,41 @@ pub fn Candidates.count(self) -> Int { @limits.size * @replicas.size }
 
 // The topic's values that some candidate has, in the order that a report lists them.
 pub fn Candidates.values(self, topic: Topic) -> List<Setting> {
-  topic.settings().filter(setting => match setting {
+  // No candidate's value is left out, and no value is listed without a candidate.
+  claim every layout: Layout {
+    if @has(layout) { result.has(setting_of(layout, topic)) }
+  }
+
+  claim every setting in result {
+    any layout: Layout { @has(layout) and setting_of(layout, topic) == setting }
+  }
+
+  claim every setting in result { result.count(other => other == setting) == 1 }
+
+  topic.settings().filter(setting => @includes(setting))
+}
+
+fn Candidates.includes(self, setting: Setting) -> Bool {
+  claim every layout: Layout {
+    if @has(layout) and setting_of(layout, setting.topic()) == setting { result }
+  }
+
+  claim if result {
+    any layout: Layout {
+      @has(layout) and setting_of(layout, setting.topic()) == setting
+    }
+  }
+
+  prove every replica in @replicas {
+    every limit in @limits { @has(replica.shape.with_limit(limit)) }
+  }
+
+  prove every replica in @replicas { @has(replica.shape.with_limit(@limits[0])) }
+  prove every limit in @limits { @has(@replicas[0].shape.with_limit(limit)) }
+  match setting {
     :block_size(size) => @replicas.any(replica => replica.shape.block_size == size)
     :inline_limit(limit) => @limits.has(limit)
     :mapping(mapping) => @replicas.any(replica => replica.shape.mapping == mapping)
     :placement(placement) => @replicas.any(replica => replica.shape.placement == placement)
-  })
+  }
 }

@@ -6,7 +6,7 @@ import ./recording { Recording }
 import ./setting { Setting, Topic }
 
 // A setting's values that still fit, and the numbers of the experiments that shortened that list.
-pub data Shortlist { topic: Topic, open: List<Setting>, cited: List<Int> = [] }
+pub data Shortlist { topic: Topic, open: List<Setting>, cited: List<Int> }
 
 // An experiment as far as its last telling line, which is one that ruled out a layout.
 pub data Excerpt {
@@ -21,13 +21,22 @@ pub type Explanation {
   pub readonly shortlists: List<Shortlist>,
   pub readonly excerpts: List<Excerpt>,
 }
+  claim @candidates.count() > 0
+
+  // Each topic has one list, of just the values that the candidates have.
+  claim @shortlists.size == Topic.all.size
+  claim every topic: Topic {
+    @shortlists[Int(topic)].topic == topic
+      and @shortlists[Int(topic)].open == @candidates.values(topic)
+  }
 
 // No layout gives the trace as far as this line.
 pub data NoFit { line: Int }
 
 pub fn Explanation.new(recording: Recording, volume: Mebibytes) -> Explanation uses nothing {
   var candidates = Candidates(volume), experiments = List<Excerpt>(), untold = List<Call>()
-  var shortlists = Topic.all.map(topic => Shortlist { topic, open: candidates.values(topic) })
+  var lengths = Topic.all.map(topic => topic.settings().size)
+  var cited = Topic.all.map(_ => List<Int>())
   for line in recording.lines {
     if line.seen.call is :format {
       experiments.push(Excerpt { number: experiments.size + 1, first_line: line.number })
@@ -43,12 +52,16 @@ pub fn Explanation.new(recording: Recording, volume: Mebibytes) -> Explanation u
     edit experiment = experiments.last() else panic("a trace begins with format")
     experiment.calls.append(replace(edit untold, []))
     experiment.telling.push(line.seen)
-    for edit shortlist in shortlists {
-      open = candidates.values(shortlist.topic)
-      if open.size < shortlist.open.size { _ = shortlist.cited.push_unique(experiment.number) }
-      shortlist.open = open
+    for at, topic in Topic.all {
+      length = candidates.values(topic).size
+      if length < lengths[at] { _ = cited[at].push_unique(experiment.number) }
+      lengths[at] = length
     }
   }
+
+  shortlists = Topic.all.map(topic => {
+    Shortlist { topic, open: candidates.values(topic), cited: cited[Int(topic)] }
+  })
 
   experiments.retain(experiment => not experiment.telling.is_empty())
   Explanation { candidates, shortlists, excerpts: experiments }

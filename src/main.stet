@@ -98,11 +98,11 @@ fn with_trace(volume: Mebibytes, respond: fn(Explanation)) -> u8 {
   0
 }
 
-fn explain(volume: Mebibytes) -> u8 {
+fn explain(volume: Mebibytes) -> u8 uses Stdin, Console, Log {
   with_trace(volume, explanation => Console.print(trace_report(explanation).trim_end()))
 }
 
-fn suggest(volume: Mebibytes) -> u8 {
+fn suggest(volume: Mebibytes) -> u8 uses Stdin, Console, Log {
   with_trace(volume, explanation => {
     if next_experiment(explanation.candidates) is some(script) {
       Console.print("{script}")
@@ -116,6 +116,19 @@ fn suggest(volume: Mebibytes) -> u8 {
 claim before investigate(budget) {
   not investigate called and any cli.read<Options>(_, _, _, _, _) returned options {
     options.command is :probe(asked) and asked.budget == budget
+  }
+}
+
+// Of all the options, the commands that read a trace are given only the volume's size.
+claim before explain(volume) {
+  any cli.read<Options>(_, _, _, _, _) returned options {
+    options.command is :explain and options.volume == volume
+  }
+}
+
+claim before suggest(volume) {
+  any cli.read<Options>(_, _, _, _, _) returned options {
+    options.command is :suggest and options.volume == volume
   }
 }
 

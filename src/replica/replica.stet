@@ -29,6 +29,8 @@ pub type Replica {
 type File { size: Int = 0, map: FileMap }
 
 pub fn Replica.new(shape: Shape, volume: Mebibytes) -> Replica {
+  claim result.shape == shape
+
   (size, volume_bytes) = (shape.block_size, volume << 20)
   table_bytes = if shape.mapping is :chain(width) { volume_bytes / size * width } else { 0 }
   reserved = (table_sector * sector_bytes + table_bytes).round_up(size)
@@ -38,6 +40,8 @@ pub fn Replica.new(shape: Shape, volume: Mebibytes) -> Replica {
 
 // A refused call isn't undone, so only `format` may follow it.
 pub fn Replica.predict(edit self, call: Call, inline_limit: InlineLimit) -> Outcome {
+  claim @shape == old @shape
+
   @blocks.touched.clear()
   match call {
     :format => {
