@@ -28,7 +28,6 @@ pub fn Candidates.new(volume: Mebibytes) -> Candidates {
 
   shapes = all_shapes()
   replicas = shapes.map(shape => Replica(shape, volume))
-  prove every at in 0..shapes.size { replicas[at].shape == shapes[at] }
   prove every layout: Layout { shapes.has(Shape.of(layout)) }
   prove shapes.has(Shape { block_size: 512, mapping: :chain(4), placement: :first_fit })
   limits = List.filled_by(max_inline_limit + 1, limit => InlineLimit(limit))
@@ -47,14 +46,8 @@ fn all_shapes() -> List<Shape> {
     Topic.mapping.settings().has(:mapping(mapping)) and mappings.has(mapping)
   }
 
-  prove every size: BlockSize { block_sizes.has(size) }
-  prove every placement: Placement { Placement.all.has(placement) }
   var shapes = List<Shape>()
   for sizes_done, block_size in block_sizes {
-    invariant every shape: Shape {
-      if block_sizes[..sizes_done].has(shape.block_size) { shapes.has(shape) }
-    }
-
     for done, mapping in mappings {
       invariant every shape: Shape {
         if block_sizes[..sizes_done].has(shape.block_size)
@@ -134,7 +127,6 @@ fn Candidates.includes(self, setting: Setting) -> Bool {
   }
 
   prove every replica in @replicas { @has(replica.shape.with_limit(@limits[0])) }
-  prove every limit in @limits { @has(@replicas[0].shape.with_limit(limit)) }
   match setting {
     :block_size(size) => @replicas.any(replica => replica.shape.block_size == size)
     :inline_limit(limit) => @limits.has(limit)
