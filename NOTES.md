@@ -1,7 +1,12 @@
 # Notes
 
 ## Open questions
-None.
+- **What should `suggest --budget` do when the cut experiment would rule nothing out?** The ticket
+  says to print it, but rule 9 forbids that, and the same useless experiment would come back at every
+  round. It happens in the second round with a budget of 2, where `format; append a 512` is already
+  in the trace. Rule 9 is kept: `suggest` prints no experiment, says why on standard error, and exits
+  with 0. It doesn't look for another that fits, since the ticket has it choose as it does with no
+  budget. Should it?
 
 ## Rules that must always hold
 1. Findings come only from file calls and the sector traffic that they cause.
@@ -15,6 +20,7 @@ None.
 8. The seed and the options that hide settings have no effect on what `explain` and `suggest` print.
 9. Whichever fitting layout is the real one, running a suggested experiment rules out at least one
    more layout.
+10. With a budget, `suggest` never prints an experiment of more calls than that.
 
 ## Other rules
 - "Exact" means that no other setting of README.md's family fits. The sealed system is simulated.
@@ -47,7 +53,10 @@ None.
   be read. A trace that fits no layout exits with 1. Both name the line, and print nothing else.
 - A finding cites the experiments that shortened its list. A mapping is explained only if the block
   size is exact too. An experiment is shown as far as its last line that ruled out a layout.
-- On a volume of 1024 MiB or more, at most 40 suggested experiments make every finding exact.
+- With no budget, on a volume of 1024 MiB or more, at most 40 suggested experiments make every
+  finding exact.
+- `suggest --budget` takes a whole number of at least 2, which like any option's has to fit in 64
+  bits with a sign. It doesn't change which experiment is chosen, but cuts it to that many calls.
 - `suggest` prints nothing once one layout is left. On a smaller volume it may know no experiment
   that would help. It then says so on standard error, and exits with 0.
 - With 2,000 calls on files of up to 4 MiB, each command takes a few seconds at most.
