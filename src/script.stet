@@ -25,6 +25,25 @@ pub fn Script.calls(self) -> List<Call> {
   calls
 }
 
+// Keeps the first `limit` calls. A group that's cut keeps its whole turns, and the calls that fit
+// from its next turn become steps of their own.
+pub fn Script.cut_to(self, limit: Size) -> Script {
+  var steps = List<Step>(), left = limit
+  for step in @steps {
+    turns = left / step.calls.size
+    if turns < step.times {
+      if turns > 0 { steps.push(Step { ..step, times: turns }) }
+      steps.append(Script.of(step.calls[..left % step.calls.size]).steps)
+      break
+    }
+
+    steps.push(step)
+    left -= step.times * step.calls.size
+  }
+
+  Script { steps }
+}
+
 pub Script is Shown {
   fn text(self) -> Text { @steps.map(step => step_text(step)).join("; ") }
 }
