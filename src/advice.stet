@@ -1,8 +1,8 @@
 // Chooses the experiment to run next, for someone who is recording a trace.
 //
-// With enough room, each proposal settles its question or halves it, so no trace needs more than 19
-// rounds: 1 for the block size, 9 for the inline limit, 1 for the scheme and its width, 6 for
-// direct pointers, 1 for extents and 1 for the placement.
+// With enough room and no budget, each proposal settles its question or halves it, so no trace
+// needs more than 19 rounds: 1 for the block size, 9 for the inline limit, 1 for the scheme and its
+// width, 6 for direct pointers, 1 for extents and 1 for the placement.
 import ./calls { Call, Outcome }
 import ./candidates { Candidates }
 import ./layout { BlockSize, Layout, Mebibytes, sector_bytes }
@@ -13,6 +13,27 @@ import ./setting { Setting }
 
 // This many wide block numbers fill a sector, and narrow ones only half of it.
 const wide_in_sector = sector_bytes / 8
+
+// An experiment needs `format` and one more call.
+pub type Budget = Int where it >= 2
+
+pub type Advice =
+  | run(Script)
+  | settled           // One layout is left.
+  | volume_too_small  // No experiment that it knows would help.
+  | budget_too_small  // The next experiment would rule nothing out, once it's cut.
+
+// Cuts the next experiment to the budget. That may lose the calls that tell the candidates apart,
+// so what's left has to be checked again.
+pub fn advise(candidates: Candidates, budget: Budget?) -> Advice uses nothing {
+  whole = next_experiment(candidates) else {
+    return if candidates.count() > 1 { :volume_too_small } else { :settled }
+  }
+
+  limit = budget else return :run(whole)
+  script = whole.cut_to(limit)
+  if divides(candidates, script.calls()) { :run(script) } else { :budget_too_small }
+}
 
 // Returns none if no experiment that it knows would tell any two candidates apart.
 pub fn next_experiment(candidates: Candidates) -> Script? uses nothing {

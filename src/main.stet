@@ -2,7 +2,7 @@
 // the detective.
 import cli
 import io
-import ./advice { next_experiment }
+import ./advice { Budget, advise }
 import ./calls { Observation, Refusal, Volume }
 import ./detective { investigate }
 import ./explanation { Explanation, NoFit }
@@ -28,13 +28,20 @@ type Command =
   | repeat(calls: Script)  // make an experiment's calls, and print their traffic
   | unseal                 // print the hidden settings
   | explain                // read a trace from standard input, and print what it shows
-  | suggest                // read a trace from standard input, and print an experiment to run next
+  // read a trace from standard input, and print an experiment to run next, cut to any --budget
+  | suggest(Suggest)
 
 data Probe {
   budget: Size?,  // make at most this many calls
 }
 
 Probe is cli.Cli { budget as "--budget CALLS" }
+
+data Suggest {
+  budget: Budget?,  // cut the experiment to at most this many calls
+}
+
+Suggest is cli.Cli { budget as "--budget CALLS" }
 
 Options is cli.Cli {
   block_size as "--block-size BYTES",
@@ -102,12 +109,15 @@ fn explain(volume: Mebibytes) -> u8 uses Stdin, Console, Log {
   with_trace(volume, explanation => Console.print(trace_report(explanation).trim_end()))
 }
 
-fn suggest(volume: Mebibytes) -> u8 uses Stdin, Console, Log {
+fn suggest(volume: Mebibytes, budget: Budget?) -> u8 uses Stdin, Console, Log {
   with_trace(volume, explanation => {
-    if next_experiment(explanation.candidates) is some(script) {
-      Console.print("{script}")
-    } else if explanation.candidates.count() > 1 {
-      Log.line("deduce: no experiment that it knows would narrow this on so small a volume")
+    match advise(explanation.candidates, budget) {
+      :run(script) => Console.print("{script}")
+      :settled => {}
+      :volume_too_small =>
+        Log.line("deduce: no experiment that it knows would narrow this on so small a volume")
+      :budget_too_small =>
+        Log.line("deduce: the next experiment would rule nothing out on so small a budget")
     }
   })
 }
@@ -119,16 +129,17 @@ claim before investigate(budget) {
   }
 }
 
-// Of all the options, the commands that read a trace are given only the volume's size.
+// Of all the options, the commands that read a trace are given only the volume's size, and
+// `suggest` its own budget.
 claim before explain(volume) {
   any cli.read<Options>(_, _, _, _, _) returned options {
     options.command is :explain and options.volume == volume
   }
 }
 
-claim before suggest(volume) {
+claim before suggest(volume, budget) {
   any cli.read<Options>(_, _, _, _, _) returned options {
-    options.command is :suggest and options.volume == volume
+    options.command is :suggest(asked) and asked.budget == budget and options.volume == volume
   }
 }
 
@@ -143,7 +154,7 @@ fn main() -> u8 {
       :repeat(script) => repeat(script) catch Refusal(_) { return 1 }
       :unseal => unseal(hidden)
       :explain => return explain(options.volume)
-      :suggest => return suggest(options.volume)
+      :suggest(asked) => return suggest(options.volume, asked.budget)
     }
   }
 

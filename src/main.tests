@@ -299,7 +299,7 @@ test "an empty trace leaves everything open" with scenarios {
 }
 
 test "a trace that fits no layout names the line by which none is left" with scenarios {
-  command = each("explain", "suggest")
+  command = each("explain", "suggest", "suggest --budget 2")
   (input, line) = each(
     (
       "format -> no traffic\nappend a 100 -> read 1, wrote 1\n\nformat -> no traffic\nappend a 50 -> read 1, wrote 32, 1\nread a 0 1 -> read 1, 32\n",
@@ -317,7 +317,7 @@ test "a trace that fits no layout names the line by which none is left" with sce
 }
 
 test "a bad line is named, even after one that fits no layout" with scenarios {
-  command = each("explain", "suggest")
+  command = each("explain", "suggest", "suggest --budget 2")
   (input, problem) = each(
     (
       "format -> no traffic\nread a 0 1 -> read 1, refused: there's no such file\n# and again\nappend a 10 -> read 1, wrote 1\n",
@@ -402,16 +402,157 @@ test "suggest says so when a small volume leaves it no experiment" with scenario
     (trace, last) = follow_suggestions("--block-size 65536 --mapping pointers:20:4", 1)
     stderr = "deduce: no experiment that it knows would narrow this on so small a volume\n"
     expect last == CommandResult { stderr }
+    expect run_command("suggest --volume 1 --budget 2", trace) == CommandResult { stderr }
     expect run_command("explain --volume 1", trace).stdout
       .contains("Mapping: one of pointers:15..32:4, pointers:15..32:8, extents:8..32 (")
   })
 }
 
 test "the seed and the hidden settings don't change what a trace shows" with scenarios {
-  command = each("explain", "suggest")
+  command = each("explain", "suggest", "suggest --budget 2")
   hidden = each("--seed 9", ext2, "--block-size 512 --mapping chain:8 --placement next-fit")
   with_tool(() => {
     input = "format -> no traffic\nappend a 512 -> read 1, wrote 32, 1\n"
     expect run_command("{command} {hidden}", input) == run_command(command, input)
+  })
+}
+
+// Three stretches of one trace, from a system with 4 extents in a record.
+const before_extents = """
+  format -> no traffic
+  append a 60 -> read 1, wrote 1
+  append a 1 -> read 1, wrote 32, 1
+  append b 512 -> read 2, wrote 40, 2
+  format -> no traffic
+  append a 397312 -> read 1, wrote 32-807, 1
+
+  """
+
+const counting_extents = """
+  format -> no traffic
+  append a 4096 -> read 1, wrote 32-39, 1
+  append b 4096 -> read 2, wrote 40-47, 2
+  append a 4096 -> read 1, wrote 48-55, 1
+  append b 4096 -> read 2, wrote 56-63, 2
+  append a 4096 -> read 1, wrote 64-71, 1
+  append b 4096 -> read 2, wrote 72-79, 2
+  append a 4096 -> read 1, wrote 80-87, 1
+  append b 4096 -> read 2, wrote 88-95, 2
+  append a 4096 -> read 1, 104, wrote 96-103, 1, 104
+
+  """
+
+const finding_placement = """
+  format -> no traffic
+  append a 8192 -> read 1, wrote 32-47, 1
+  append b 4096 -> read 2, wrote 48-55, 2
+  append c 4096 -> read 3, wrote 56-63, 3
+  append d 4096 -> read 4, wrote 64-71, 4
+  append e 12288 -> read 5, wrote 72-95, 5
+  remove a -> read 1, wrote 1
+  remove c -> read 3, wrote 3
+  remove e -> read 5, wrote 5
+  append f 4096 -> read 6, wrote 56-63, 6
+
+  """
+
+const small_blocks = """
+  format -> no traffic
+  append a 1 -> read 1, wrote 32, 1
+  append b 512 -> read 2, wrote 34, 2
+  format -> no traffic
+  append a 99328 -> read 1, wrote 32-225, 1
+
+  """
+
+test "suggest cuts its experiment to the budget" with scenarios {
+  (options, input, calls) = each(
+    ("--budget 2", "", "format; append a 512"),
+    ("--budget 20", before_extents, "format; append a 4096; 9 times append b 4096, append a 4096"),
+    (
+      "--budget 11 --seed 9 --mapping chain:8",
+      before_extents,
+      "format; append a 4096; 4 times append b 4096, append a 4096; append b 4096",
+    ),
+    (
+      "--budget 5",
+      small_blocks,
+      "format; append a 1024; append b 1024, append a 1024; append b 1024",
+    ),
+  )
+
+  with_tool(() => {
+    expect run_command("suggest {options}", input) == CommandResult { stdout: "{calls}\n" }
+  })
+}
+
+test "an experiment that fits the budget is unchanged, however long the trace is" with scenarios {
+  option = each("", "--budget 10", "--budget 11", "--budget 9223372036854775807")
+  stdout = "format; append a 8192; append b 4096; append c 4096; append d 4096; append e 12288; remove a; remove c; remove e; append f 4096\n"
+  with_tool(() => {
+    expect run_command("suggest {option}", before_extents + counting_extents)
+      == CommandResult { stdout }
+  })
+}
+
+test "with a budget too, suggest prints nothing once one layout is left" with scenarios {
+  with_tool(() => {
+    input = before_extents + counting_extents + finding_placement
+    expect run_command("suggest --budget 2", input) == CommandResult {}
+  })
+}
+
+test "with a budget too, suggest names the line of a trace that fits no layout" with scenarios {
+  input = """
+    format -> no traffic
+    append a 100 -> read 1, wrote 1
+    append b 50 -> read 2, wrote 32, 2
+
+    """
+
+  with_tool(() => {
+    stderr = "deduce: line 3: no layout gives the trace as far as this\n"
+    expect run_command("suggest --budget 20", input) == CommandResult { exit_code: 1, stderr }
+  })
+}
+
+test "suggest says so when the cut experiment would rule nothing out" with scenarios {
+  (budget, input) = each(
+    // It would be the experiment that's already in the trace.
+    (2, "format -> no traffic\nappend a 512 -> read 1, wrote 32, 1\n"),
+    // It would stop before any file has a second extent.
+    (3, before_extents),
+    // It would make the holes, and put nothing in them.
+    (9, before_extents + counting_extents),
+  )
+
+  with_tool(() => {
+    stderr = "deduce: the next experiment would rule nothing out on so small a budget\n"
+    expect run_command("suggest --budget {budget}", input) == CommandResult { stderr }
+  })
+}
+
+test "a suggestion's budget is a whole number of at least 2, and explain has none" with scenarios {
+  command = each(
+    "suggest --budget 1",
+    "suggest --budget 0",
+    "suggest --budget -2",
+    "suggest --budget 2.5",
+    "suggest --budget many",
+    "suggest --budget",
+    "explain --budget 5",
+  )
+
+  with_tool(() => {
+    result = run_command(command, "")
+    expect result.exit_code == 2 and result.stdout == "" and result.stderr.contains("--budget")
+  })
+}
+
+test "the help describes a suggestion's budget" with scenarios {
+  with_tool(() => {
+    expect run_command("--help").stdout.contains("--budget")
+    expect run_command("suggest --help").stdout
+      .contains("--budget CALLS        cut the experiment to at most this many calls (at least 2)")
   })
 }

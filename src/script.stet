@@ -27,7 +27,9 @@ pub fn Script.calls(self) -> List<Call> {
 
 // Keeps the first `limit` calls. A group that's cut keeps its whole turns, and the calls that fit
 // from its next turn become steps of their own.
-pub fn Script.cut_to(self, limit: Size) -> Script {
+pub fn Script.cut_to(self, limit: Int) -> Script {
+  require limit >= 0
+
   var steps = List<Step>(), left = limit
   for step in @steps {
     turns = left / step.calls.size
