@@ -53,6 +53,37 @@ test "on a small volume, each one helps, and only the mapping may stay open" (
   expect left.count() == left.values(:mapping).size
 }
 
+type TightBudget = Int where 2 <= it <= 12
+
+// Where the budget is too small, it runs the whole experiment, so as to reach the later ones.
+test "a cut experiment is suggested just when running it rules out a layout" (
+  seed: Int,
+  is_small: Bool,
+  calls: FewCalls,
+  budget: TightBudget,
+) {
+  hidden = Layout.from_seed(seed)
+  volume = if is_small { 1 } else { 1024 }
+  var rng = random.new(seed), candidates = Candidates(volume)
+  for seen in random_trace(edit rng, hidden, volume, calls) { candidates.narrow(seen) }
+  while next_experiment(candidates) is some(whole) {
+    expect advise(candidates, none) == :run(whole)
+    advice = advise(candidates, budget)
+    first_calls = copy whole.calls().first_items(budget)
+    before = candidates.count()
+    for seen in run(hidden, volume, Script.of(first_calls)) { candidates.narrow(seen) }
+    if candidates.count() < before {
+      expect advice is :run(script) and script.calls() == first_calls
+    } else {
+      expect advice == :budget_too_small
+      for seen in run(hidden, volume, whole) { candidates.narrow(seen) }
+    }
+  }
+
+  expect advise(candidates, budget)
+    == if candidates.count() == 1 { :settled } else { :volume_too_small }
+}
+
 // Takes each of `layouts` as the real one, and returns the most rounds that any of them needs.
 fn rounds_to_settle(candidates: Candidates, layouts: [Layout]) -> Int {
   expect candidates.count() == layouts.size

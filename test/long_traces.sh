@@ -16,6 +16,9 @@ expect_fit() {
   grep -q "^Layouts that fit: $4 of" report || { echo "failed with $1: $3"; exit 1; }
   "$PROGRAM" suggest --volume "$2" < trace > next
   grep -q '^format; ' next
+
+  # No experiment has more than 66 calls.
+  "$PROGRAM" suggest --volume "$2" --budget 66 < trace | diff next -
 }
 
 # Small files leave thousands of layouts for each inline limit, and here 496 lines are telling.

@@ -35,6 +35,18 @@ for seed in $(seq 1 20); do
   diff hidden found || { echo "the suggestions didn't settle seed $seed"; exit 1; }
 done
 
+# With 4 extents in a record, experiments of 10 calls are enough, though one is cut from 66.
+: > trace
+for _ in $(seq 1 40); do
+  calls=$("$PROGRAM" suggest --budget 10 < trace)
+  [ -n "$calls" ] || break
+  "$PROGRAM" repeat --block-size 4096 --mapping extents:4 "$calls" > out
+  [ "$(wc -l < out)" -le 10 ]
+  cat out >> trace
+done
+
+"$PROGRAM" explain < trace | grep -q '^Layouts that fit: 1 of'
+
 # The largest file: one that nearly fills the largest volume with the smallest blocks.
 for mapping in chain:8 extents:1; do
   "$PROGRAM" repeat --volume 4096 --block-size 512 --mapping "$mapping" \
