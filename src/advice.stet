@@ -8,7 +8,7 @@ import ./candidates { Candidates }
 import ./layout { BlockSize, Layout, Mebibytes, sector_bytes }
 import ./question { Question, Sample }
 import ./replica/replica { Replica, Shape }
-import ./script { Script }
+import ./script { Script, call_count }
 import ./setting { Setting }
 
 // This many wide block numbers fill a sector, and narrow ones only half of it.
@@ -26,6 +26,28 @@ pub type Advice =
 // Cuts the next experiment to the budget. That may lose the calls that tell the candidates apart,
 // so what's left has to be checked again.
 pub fn advise(candidates: Candidates, budget: Budget?) -> Advice uses nothing {
+  claim if result is :run(script) and budget is some(limit) { call_count(script.steps) <= limit }
+
+  // The budget doesn't change the choice, and an experiment that fits is left as it is.
+  claim if next_experiment(candidates) is some(whole) {
+    if budget is some(limit) and call_count(whole.steps) > limit {
+      result == :run(whole.cut_to(limit)) or result == :budget_too_small
+    } else {
+      result == :run(whole)
+    }
+  }
+
+  // Cut or not, whichever candidate is the real one, another would have given something else.
+  claim every real: Layout {
+    if result is :run(script) {
+      any rival: Layout {
+        candidates.has(rival)
+          and outcomes(rival, candidates.volume, script.calls())
+            != outcomes(real, candidates.volume, script.calls())
+      }
+    }
+  }
+
   whole = next_experiment(candidates) else {
     return if candidates.count() > 1 { :volume_too_small } else { :settled }
   }

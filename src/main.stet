@@ -110,6 +110,11 @@ fn explain(volume: Mebibytes) -> u8 uses Stdin, Console, Log {
 }
 
 fn suggest(volume: Mebibytes, budget: Budget?) -> u8 uses Stdin, Console, Log {
+  // It prints nothing but one experiment that was advised for this budget.
+  claim io.printed() == "" or any advise(_, given) returned :run(script) {
+    given == budget and io.printed() == "{script}\n"
+  }
+
   with_trace(volume, explanation => {
     match advise(explanation.candidates, budget) {
       :run(script) => Console.print("{script}")

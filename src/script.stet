@@ -7,7 +7,12 @@ pub type Calls = List<Call> where it.size > 0
 pub data Step { calls: Calls, times: Size = 1 }
 pub data Script { steps: List<Step> }
 
+// A group counts each of its calls at every turn.
+pub spec fn call_count(steps: [Step]) -> Int { steps.sum(step => step.times * step.calls.size) }
+
 pub fn Script.of(calls: [Call]) -> Script {
+  claim call_count(result.steps) == calls.size
+
   Script { steps: calls.map(call => Step { calls: [call] }) }
 }
 
@@ -29,9 +34,13 @@ pub fn Script.calls(self) -> List<Call> {
 // from its next turn become steps of their own.
 pub fn Script.cut_to(self, limit: Int) -> Script {
   require limit >= 0
+  claim call_count(result.steps) == min(call_count(@steps), limit)
+  claim if call_count(@steps) <= limit { result == self }
 
   var steps = List<Step>(), left = limit
-  for step in @steps {
+  for done, step in @steps {
+    invariant steps == @steps[..done] and 0 <= left == limit - call_count(steps)
+
     turns = left / step.calls.size
     if turns < step.times {
       if turns > 0 { steps.push(Step { ..step, times: turns }) }
