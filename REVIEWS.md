@@ -64,3 +64,66 @@ trace's length. NOTES.md lets a call walk its file's whole map, but with pointer
    `repeat --block-size 4096 --mapping extents:4 'format; 10000 times append a 4096; append b 512;
    append c 512'`, the `calls:` line has 150,034 bytes, and Linux refuses it with "Argument list too
    long". SPEC.md wants each cited experiment to be repeatable. Should `repeat` read standard input?
+
+## 2027-01-09, a second review, at de3926b
+One more bug in speed, milder than the one above. I found no wrong finding on a true and complete
+trace, and no panic. The code hasn't changed since the first review, so all of that is still open.
+
+### What I tried
+All of it was on the built program.
+- The simulator itself, which the first review took as the truth. I checked the traffic of 2,000
+  random scripts, 3.4 million calls in all, on volumes of 1 to 5 MiB with up to 26 files. Reads went
+  to the sectors that were written, no two files or maps shared a block, and once every file was
+  removed, the largest possible file fitted and one more byte didn't. A sample of writes landed where
+  the policy says, though I checked next-fit only with chains. `explain` gave the same report for each
+  trace twice over as for one copy.
+- `probe` against `explain` and `suggest`, for every block size and mapping on volumes of 1 to 6, 16
+  and 512 MiB. `explain` never kept a value that `probe` had dropped on the same experiments. The
+  suggestions took at most 19 rounds, and never left more open than `probe`, which took at most 151
+  calls. A budget of just the calls that `probe` took gave the same findings, and so did repeating
+  the experiments that `explain` showed.
+- The largest file that pointers can map and one byte more, a 1 GB file traced a sector at a time,
+  closed input, repeated and misplaced options, extreme seeds, and odd scripts.
+- Long traces of small files, of 1 GB files, and of chains and extents.
+
+### Bug: `explain` and `suggest` take nearly two minutes on a long trace of one tiny file
+
+    deduce repeat --block-size 4096 --inline-limit 60 --mapping pointers:12:4 --placement first-fit \
+      'format; 500000 times append a 6, remove a' > trace
+    deduce explain < trace
+
+**The right answer** is the report in a few seconds. This is a lock file that's made and removed, an
+ordinary load. No call touches anything but sector 1, and only line 2 rules anything out. `repeat`
+makes the trace in 0.1 seconds. If 43 lines that settle the layout come first, `explain` gets through
+the same million calls in 0.2 seconds.
+
+**The program** gave the right report after 106 seconds, and `suggest` took as long. Unlike the first
+review's trace, this one has no file in pieces, and the time grows in step with its length, by a
+second for each 10,000 calls. A file of 1,000 bytes is nearly as slow. It too is far past the 2,000
+calls for which NOTES.md promises a few seconds.
+
+### For the owner to decide
+5. **The experiments that an exact finding cites may not be enough to show it.**
+
+       deduce repeat --block-size 512 --mapping pointers:32:4 'format; append a 512;
+         format; append a 16384; format; append a 512; append b 512; format; append a 49664' |
+         deduce explain
+
+   This says "Mapping: exactly pointers:32:4 (experiments 1, 3..4)". But a trace of those three gives
+   "one of pointers:1..32:4". The 32 rests on experiment 2, which is shown but which no finding cites,
+   since it shortened no list at the time. That keeps to NOTES.md, but someone who repeats the cited
+   experiments can't confirm the finding. Should a finding cite all that it rests on?
+6. **Joining two runs of `repeat` can give a wrong exact finding, with no warning.** Each run starts
+   on a blank volume, but prints no `format` unless its script has one. With `--block-size 4096
+   --inline-limit 60 --mapping extents:4 --placement next-fit`, record `format; append a 8192;
+   append b 4096; append c 4096; append d 4096; remove a; remove c`, and add a run of `append e 4096`.
+   `explain` says "Placement: exactly first-fit". README.md invites users to write their own
+   experiments. Should `repeat` warn of a script that doesn't begin with `format`?
+7. **The volume is blamed where it has room to settle the finding.** The lists are still true.
+   - `probe --volume 512 --block-size 65536 --mapping pointers:12:4` leaves the pointers' width open,
+     as "the volume was too small". The suggestions settle it with no file over 7 MiB.
+   - With `--volume 1 --block-size 65536 --mapping extents:10 --placement first-fit`, both `probe` and
+     `suggest` give up with 61 mappings open. Adding `format; 7 times append a 65536, append b 65536;
+     remove b; 5 times append a 65536` to the suggestions' trace leaves one.
+
+   Should they try experiments that need less room?
