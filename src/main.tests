@@ -336,6 +336,34 @@ test "a bad line is named, even after one that fits no layout" with scenarios {
   })
 }
 
+test "a last line with no newline is refused, even if it looks whole" with scenarios {
+  command = each("explain", "suggest", "suggest --budget 2")
+  (input, line) = each(
+    // The system went on with "28, 1", since the file had left its record.
+    ("format -> no traffic\nappend a 496 -> read 1, wrote 1", 2),
+    (
+      "# from the log\nformat -> no traffic\nappend a 512 -> read 1, wrote 32, 1\nappend b 512 -> read 2, wrote 40, 2",
+      4,
+    ),
+    ("format -> no traffic\r", 1),
+    ("format -> no traffic\nappend a 496 -> rea", 2),
+    ("remove a -> read 1", 1),
+  )
+
+  with_tool(() => {
+    stderr = "deduce: line {line}: it has no newline, so it may have been cut short\n"
+    expect run_command(command, input) == CommandResult { exit_code: 2, stderr }
+  })
+}
+
+test "a blank line or a comment needs no newline" with scenarios {
+  last = each("# more to co", " \t", "\r")
+  with_tool(() => {
+    expect run_command("suggest", "format -> no traffic\n{last}")
+      == CommandResult { stdout: "format; append a 512; append b 512\n" }
+  })
+}
+
 test "a comment needn't be UTF-8, but a call must" with scenarios {
   with_tool(() => {
     expect run_command("explain", ['#', 0xff]).exit_code == 0
