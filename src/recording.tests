@@ -1,4 +1,9 @@
+import random
 import ./calls { Call, Outcome, Refusal }
+import ./explanation { Explanation }
+import ./layout { Layout }
+import ./replica/replica { Shape }
+import ./samples { random_trace }
 import ./traffic { Direction, Traffic }
 
 type Sector = Int where 0 <= it <= 40
@@ -82,4 +87,31 @@ test "a trace begins with format, and has another after a refused call" {
     number: 4,
     flaw: :past_refusal,
   }
+}
+
+type FewCalls = Int where 0 <= it <= 8
+
+// The first lines of a true trace are a true trace, so they keep the real setting.
+test "a true trace that's cut at any byte is refused, or reads as its first lines" (
+  seed: Int,
+  calls: FewCalls,
+  is_crlf: Bool,
+) {
+  var rng = random.new(seed)
+  hidden = Layout.from_seed(seed)
+  trace = random_trace(edit rng, hidden, 1, calls)
+  ending = if is_crlf { "\r\n" } else { "\n" }
+  text = trace.map(seen => "{seen}{ending}# a comment{ending}").join("")
+  for size in 0..=text.size {
+    kept = text[..size]
+    recording = Recording.parse(kept) catch BadLine(bad) {
+      expect not kept.ends_with("\n") and bad.number == kept.count("\n") + 1
+      continue
+    }
+
+    expect recording.lines.map(line => line.seen) == trace[..recording.lines.size]
+  }
+
+  candidates = Explanation(Recording.parse(text), 1).candidates
+  expect candidates.shapes().has(Shape.of(hidden)) and candidates.limits.has(hidden.inline_limit)
 }
