@@ -21,6 +21,7 @@
 9. Whichever fitting layout is the real one, running a suggested experiment rules out at least one
    more layout.
 10. With a budget, `suggest` never prints an experiment of more calls than that.
+11. A true trace that's cut short at any byte is either refused or keeps the real setting.
 
 ## Other rules
 - "Exact" means that no other setting of README.md's family fits. The sealed system is simulated.
@@ -48,6 +49,8 @@
   pieces. So extra spaces, leading zeros, `32-32` and `wrote 32, wrote 33` make a line bad. Lines may
   end in CR LF. Blank lines, and those whose first character is `#`, are skipped but numbered.
 - The first call must be `format`, and so must one that follows a refused call.
+- A last line with no newline is blamed for that, whatever else is wrong with it. A CR alone isn't a
+  newline.
 - A layout fits if it gives each call just the recorded sectors, in order, and the recorded refusal.
 - A bad line exits with 2, even if no layout fitted the lines before it, and so does input that can't
   be read. A trace that fits no layout exits with 1. Both name the line, and print nothing else.

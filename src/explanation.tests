@@ -53,7 +53,7 @@ test "an explanation agrees with a plain one" (seed: Int) {
   }
 
   bounds.push(trace.size)
-  explanation = Explanation(Recording.parse(trace.map(seen => "{seen}").join("\n")), 2)
+  explanation = Explanation(Recording.parse(trace.map(seen => "{seen}\n").join("")), 2)
   expect explanation.excerpts == excerpts
 
   fitting = rivals.filter(rival => rival.lasted == trace.size)

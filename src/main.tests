@@ -305,9 +305,9 @@ test "a trace that fits no layout names the line by which none is left" with sce
       "format -> no traffic\nappend a 100 -> read 1, wrote 1\n\nformat -> no traffic\nappend a 50 -> read 1, wrote 32, 1\nread a 0 1 -> read 1, 32\n",
       5,
     ),
-    ("format -> read 1", 1),
-    ("format -> no traffic\nremove a -> read 1, wrote 1", 2),
-    ("format -> no traffic\nappend a 72057594037927936 -> read 1, wrote 1", 2),
+    ("format -> read 1\n", 1),
+    ("format -> no traffic\nremove a -> read 1, wrote 1\n", 2),
+    ("format -> no traffic\nappend a 72057594037927936 -> read 1, wrote 1\n", 2),
   )
 
   with_tool(() => {
@@ -323,9 +323,11 @@ test "a bad line is named, even after one that fits no layout" with scenarios {
       "format -> no traffic\nread a 0 1 -> read 1, refused: there's no such file\n# and again\nappend a 10 -> read 1, wrote 1\n",
       "line 4: a call that follows a refused one must be format",
     ),
-    ("\nremove a -> read 1", "line 2: the first call must be format"),
+    ("\nremove a -> read 1\n", "line 2: the first call must be format"),
+    ("remove a -> read 1\nformat -> no tr", "line 1: the first call must be format"),
+    ("format -> read 1\nformat", "line 2: it has no newline, so it may have been cut short"),
     (
-      "format -> read 1\nformat",
+      "format -> read 1\nformat\n",
       "line 2: expected a call and its traffic, as `deduce repeat` prints them",
     ),
   )
@@ -367,7 +369,7 @@ test "a blank line or a comment needs no newline" with scenarios {
 test "a comment needn't be UTF-8, but a call must" with scenarios {
   with_tool(() => {
     expect run_command("explain", ['#', 0xff]).exit_code == 0
-    expect run_command("explain", [0xff]).exit_code == 2
+    expect run_command("explain", [0xff, '\n']).exit_code == 2
   })
 }
 
@@ -378,6 +380,7 @@ test "an exact mapping has no sentences while the block size is open" with scena
     append a 16384 -> read 1, wrote 32-63, 1
     append b 999424 -> read 2, wrote 64-2015, 2
     append a 16384 -> read 1, refused: the volume is full
+
     """
 
   findings = """

@@ -15,6 +15,7 @@ spec fn may_follow(earlier: [Line], line: Line) -> Bool {
 }
 
 pub table Flaw | message: LogLine {
+  unfinished   | "it has no newline, so it may have been cut short"
   unreadable   | "expected a call and its traffic, as `deduce repeat` prints them"
   not_first    | "the first call must be format"
   past_refusal | "a call that follows a refused one must be format"
@@ -24,9 +25,16 @@ pub data BadLine { number: Int, flaw: Flaw }
 
 pub fn Recording.parse(text: Str) -> Recording {
   var lines = List<Line>()
-  for at, line in text.lines() {
+  text_lines = text.lines()
+  for at, line in text_lines {
     if line.is_blank() or line.starts_with("#") { continue }
     number = at + 1
+
+    // What's left of a line that was cut can read as a whole one, with other traffic.
+    if number == text_lines.size and not text.ends_with("\n") {
+      fail BadLine { number, flaw: :unfinished }
+    }
+
     seen = Observation.parse(line) else fail BadLine { number, flaw: :unreadable }
     if seen.call is not :format {
       previous = lines.last() else fail BadLine { number, flaw: :not_first }

@@ -32,7 +32,7 @@ test reprinted {
 }
 
 test "blank lines and comments are skipped, but numbered" {
-  text = "# a comment\n\nformat -> no traffic\r\n \t\n#\nremove a -> read 1"
+  text = "# a comment\n\nformat -> no traffic\r\n \t\n#\nremove a -> read 1\n"
   expect Recording.parse(text).lines.map(line => (line.number, "{line.seen}"))
     == [(3, "format -> no traffic"), (6, "remove a -> read 1")]
 
@@ -78,12 +78,12 @@ test "a line that repeat couldn't have printed is bad" {
 }
 
 test "a trace begins with format, and has another after a refused call" {
-  expect Recording.parse("#\nremove a -> read 1") fails BadLine { number: 2, flaw: :not_first }
+  expect Recording.parse("#\nremove a -> read 1\n") fails BadLine { number: 2, flaw: :not_first }
 
   refused = "format -> no traffic\nremove a -> read 1, refused: there's no such file\n"
   expect Recording.parse(refused).lines.size == 2
-  expect Recording.parse("{refused}format -> no traffic\nremove a -> read 1").lines.size == 4
-  expect Recording.parse("{refused}\nremove a -> read 1") fails BadLine {
+  expect Recording.parse("{refused}format -> no traffic\nremove a -> read 1\n").lines.size == 4
+  expect Recording.parse("{refused}\nremove a -> read 1\n") fails BadLine {
     number: 4,
     flaw: :past_refusal,
   }
