@@ -38,6 +38,42 @@ test "repeat prints each call's traffic, and stops at a refusal" with scenarios 
   })
 }
 
+const next_fit = "--block-size 4096 --inline-limit 60 --mapping extents:4 --placement next-fit"
+
+test "repeat begins with one format, if it makes any call" with scenarios {
+  (calls, exit_code, stdout) = each(
+    ("append e 4096", 0, "format -> no traffic\nappend e 4096 -> read 5, wrote 32-39, 5\n"),
+    (
+      "0 times format; read a 0 1",
+      1,
+      "format -> no traffic\nread a 0 1 -> read 1, refused: there's no such file\n",
+    ),
+    (
+      "append a 1, format",
+      0,
+      "format -> no traffic\nappend a 1 -> read 1, wrote 1\nformat -> no traffic\n",
+    ),
+    ("0 times remove a; format", 0, "format -> no traffic\n"),
+    ("0 times remove a", 0, ""),
+    (";", 0, ""),
+  )
+
+  with_tool(() => {
+    expect run_command("repeat {next_fit} '{calls}'") == CommandResult { exit_code, stdout }
+  })
+}
+
+test "a second run of repeat doesn't seem to fill the first run's holes" with scenarios {
+  holes = "format; append a 8192; append b 4096; append c 4096; append d 4096; remove a; remove c"
+  with_tool(() => {
+    trace = run_command("repeat {next_fit} '{holes}'").stdout
+      + run_command("repeat {next_fit} 'append e 4096'").stdout
+
+    expect run_command("explain", trace).stdout
+      .contains("Placement: one of first-fit, next-fit, best-fit, worst-fit (")
+  })
+}
+
 test "probe finds the settings of a system like ext2" with scenarios {
   with_tool(() => {
     findings = """
