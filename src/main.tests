@@ -1,5 +1,10 @@
 // These tests run the real main on a simulated machine.
+import random
 import server/scenarios { CommandResult, run_command }
+import ./calls { Call }
+import ./replica/replica { Shape }
+import ./samples { fitting_calls, random_call }
+import ./script { Step }
 
 const ext2 = "--block-size 4096 --inline-limit 60 --mapping pointers:12:4 --placement first-fit"
 
@@ -71,6 +76,45 @@ test "a second run of repeat doesn't seem to fill the first run's holes" with sc
 
     expect run_command("explain", trace).stdout
       .contains("Placement: one of first-fit, next-fit, best-fit, worst-fit (")
+  })
+}
+
+type FewSteps = Int where 0 <= it <= 4
+type FewRuns = List<FewSteps> where it.size <= 4
+
+// A step may be a `format`, and may have no turns.
+fn random_script(edit rng: random.Rng, block_size: BlockSize, steps: FewSteps) -> Script {
+  Script {
+    steps: List.filled_by(steps, _ => {
+      call: Call = if rng.below(4) == 0 { :format } else { random_call(edit rng, block_size) }
+      Step { calls: [call], times: rng.below(3) }
+    }),
+  }
+}
+
+test "runs of repeat, joined in any order, are a true trace of their system" (
+  seed: Int,
+  runs: FewRuns,
+) with scenarios {
+  var rng = random.new(seed)
+  hidden = Layout.from_seed(seed)
+  scripts = runs.map(steps => random_script(edit rng, hidden.block_size, steps))
+  with_tool(() => {
+    var outputs =
+      scripts.map(script => run_command("repeat --seed {seed} --volume 1 '{script};'").stdout)
+
+    expect outputs.map(output => output.is_empty())
+      == scripts.map(script => script.calls().is_empty())
+
+    for _ in 0..3 {
+      rng.shuffle(edit outputs)
+      recording = Recording.parse(outputs.join(""))
+      trace = recording.lines.map(line => line.seen)
+      expect fitting_calls(hidden, 1, trace) == trace.size
+
+      left = Explanation(recording, 1).candidates
+      expect left.shapes().has(Shape.of(hidden)) and left.limits.has(hidden.inline_limit)
+    }
   })
 }
 
