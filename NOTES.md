@@ -22,6 +22,7 @@
    more layout.
 10. With a budget, `suggest` never prints an experiment of more calls than that.
 11. A true trace that's cut short at any byte is either refused or keeps the real setting.
+12. Runs of `repeat` on one system, joined in any order, make a trace that keeps the real setting.
 
 ## Other rules
 - "Exact" means that no other setting of README.md's family fits. The sealed system is simulated.

@@ -3,7 +3,7 @@
 import cli
 import io
 import ./advice { Budget, advise }
-import ./calls { Observation, Refusal, Volume }
+import ./calls { Call, Observation, Refusal, Volume }
 import ./detective { investigate }
 import ./explanation { Explanation, NoFit }
 import ./layout { BlockSize, InlineLimit, Layout, Mapping, Mebibytes, Placement }
@@ -83,11 +83,16 @@ fn probe(budget: Size?) {
 
 // Stops at the first call that's refused, as an experiment does.
 fn repeat(script: Script) {
-  script.each_call(call => {
-    outcome = Volume.perform(call)
-    Console.print("{Observation { call, outcome }}")
-    if outcome.refusal is some(refusal) { fail refusal }
-  })
+  // Each run begins on a blank volume. Its trace has to show that, since it may follow another's.
+  if script.first_call() is some(first) and first is not :format { show(:format) }
+  script.each_call(call => show(call))
+}
+
+// Makes the call and prints its traffic, and then fails if it was refused.
+fn show(call: Call) {
+  outcome = Volume.perform(call)
+  Console.print("{Observation { call, outcome }}")
+  if outcome.refusal is some(refusal) { fail refusal }
 }
 
 // Reads a trace from standard input, and prints what `respond` makes of it.

@@ -1,7 +1,6 @@
 // These tests run the real main on a simulated machine.
 import random
 import server/scenarios { CommandResult, run_command }
-import ./calls { Call }
 import ./replica/replica { Shape }
 import ./samples { fitting_calls, random_call }
 import ./script { Step }

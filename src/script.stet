@@ -24,6 +24,11 @@ pub fn Script.each_call<E>(self, visit: fn(Call) fails E) {
   }
 }
 
+pub fn Script.first_call(self) -> Call? {
+  step = try @steps.first_where(step => step.times > 0)
+  step.calls[0]
+}
+
 pub fn Script.calls(self) -> List<Call> {
   var calls = List<Call>()
   @each_call(call => calls.push(call))

@@ -51,7 +51,7 @@ done
 for mapping in chain:8 extents:1; do
   "$PROGRAM" repeat --volume 4096 --block-size 512 --mapping "$mapping" \
     'append a 4200000000; read a 4199999999 1; remove a' > out
-  [ "$(wc -l < out)" = 3 ]
+  [ "$(wc -l < out)" = 4 ]
 done
 
 code=0
