@@ -552,6 +552,21 @@ const counting_extents = """
 
   """
 
+// The same calls on a system with more extents in a record.
+const more_extents = """
+  format -> no traffic
+  append a 4096 -> read 1, wrote 32-39, 1
+  append b 4096 -> read 2, wrote 40-47, 2
+  append a 4096 -> read 1, wrote 48-55, 1
+  append b 4096 -> read 2, wrote 56-63, 2
+  append a 4096 -> read 1, wrote 64-71, 1
+  append b 4096 -> read 2, wrote 72-79, 2
+  append a 4096 -> read 1, wrote 80-87, 1
+  append b 4096 -> read 2, wrote 88-95, 2
+  append a 4096 -> read 1, wrote 96-103, 1
+
+  """
+
 const finding_placement = """
   format -> no traffic
   append a 8192 -> read 1, wrote 32-47, 1
@@ -626,14 +641,29 @@ test "with a budget too, suggest names the line of a trace that fits no layout" 
   })
 }
 
-test "suggest says so when the cut experiment would rule nothing out" with scenarios {
+test "suggest goes on to an experiment that helps once it's cut" with scenarios {
+  // In each, the first choice would be cut to an experiment that's already in the trace.
+  (budget, input, calls) = each(
+    (2, "format -> no traffic\nappend a 512 -> read 1, wrote 32, 1\n", "format; append a 249"),
+    (
+      10,
+      before_extents + more_extents,
+      "format; append a 8192; append b 4096; append c 4096; append d 4096; append e 12288; remove a; remove c; remove e; append f 4096",
+    ),
+  )
+
+  with_tool(() => {
+    expect run_command("suggest --budget {budget}", input) == CommandResult { stdout: "{calls}\n" }
+  })
+}
+
+test "suggest says so when no cut experiment would rule anything out" with scenarios {
   (budget, input) = each(
-    // It would be the experiment that's already in the trace.
-    (2, "format -> no traffic\nappend a 512 -> read 1, wrote 32, 1\n"),
     // It would stop before any file has a second extent.
     (3, before_extents),
     // It would make the holes, and put nothing in them.
     (9, before_extents + counting_extents),
+    (9, before_extents + more_extents),
   )
 
   with_tool(() => {
