@@ -28,6 +28,13 @@ pub type Advice =
 pub fn advise(candidates: Candidates, budget: Budget?) -> Advice uses nothing {
   claim if result is :run(script) and budget is some(limit) { call_count(script.steps) <= limit }
 
+  // It blames the budget only if it finds that none of its experiments would help, once it's cut.
+  claim if result is :budget_too_small {
+    budget is some(limit) and every script in proposals(candidates) {
+      not divides(candidates, script.cut_to(limit).calls())
+    }
+  }
+
   // The budget doesn't change the choice, and an experiment that fits is left as it is.
   claim if next_experiment(candidates) is some(whole) {
     if budget is some(limit) and call_count(whole.steps) > limit {

@@ -55,33 +55,62 @@ test "on a small volume, each one helps, and only the mapping may stay open" (
 
 type TightBudget = Int where 2 <= it <= 12
 
+fn would_narrow(candidates: Candidates, hidden: Layout, calls: [Call]) -> Bool {
+  var left = copy candidates
+  for seen in run(hidden, candidates.volume, Script.of(calls)) { left.narrow(seen) }
+  left.count() < candidates.count()
+}
+
 // Where the budget is too small, it runs the whole experiment, so as to reach the later ones.
-test "a cut experiment is suggested just when running it rules out a layout" (
+test "the suggestion is the first experiment that rules out a layout once it's cut" (
   seed: Int,
   is_small: Bool,
   calls: FewCalls,
   budget: TightBudget,
 ) {
+  set_time_limit(120s)
   hidden = Layout.from_seed(seed)
   volume = if is_small { 1 } else { 1024 }
   var rng = random.new(seed), candidates = Candidates(volume)
   for seen in random_trace(edit rng, hidden, volume, calls) { candidates.narrow(seen) }
-  while next_experiment(candidates) is some(whole) {
-    expect advise(candidates, none) == :run(whole)
+  loop {
     advice = advise(candidates, budget)
-    first_calls = copy whole.calls().first_items(budget)
-    before = candidates.count()
-    for seen in run(hidden, volume, Script.of(first_calls)) { candidates.narrow(seen) }
-    if candidates.count() < before {
+    cuts = proposals(candidates).map(script => copy script.calls().first_items(budget))
+    helpful = cuts.first_where(cut => would_narrow(candidates, hidden, cut))
+    whole = next_experiment(candidates) else {
+      expect helpful is none
+      expect advice == if candidates.count() == 1 { :settled } else { :volume_too_small }
+      break
+    }
+
+    expect advise(candidates, none) == :run(whole)
+    if helpful is some(first_calls) {
       expect advice is :run(script) and script.calls() == first_calls
     } else {
       expect advice == :budget_too_small
-      for seen in run(hidden, volume, whole) { candidates.narrow(seen) }
     }
+
+    next = if advice is :run(script) { script } else { whole }
+    for seen in run(hidden, volume, next) { candidates.narrow(seen) }
+  }
+}
+
+test "with room, any budget finds the inline limit, 3 the block size and 10 the placement" (
+  seed: Int,
+  volume: LargeVolume,
+  calls: FewCalls,
+  budget: TightBudget,
+) {
+  var rng = random.new(seed), candidates = Candidates(volume)
+  hidden = Layout.from_seed(seed)
+  for seen in random_trace(edit rng, hidden, volume, calls) { candidates.narrow(seen) }
+  while advise(candidates, budget) is :run(script) {
+    for seen in run(hidden, volume, script) { candidates.narrow(seen) }
   }
 
-  expect advise(candidates, budget)
-    == if candidates.count() == 1 { :settled } else { :volume_too_small }
+  expect candidates.limits == [hidden.inline_limit]
+  expect budget < 3 or candidates.values(:block_size) == [:block_size(hidden.block_size)]
+  expect budget < 10 or candidates.values(:placement) == [:placement(hidden.placement)]
 }
 
 // Takes each of `layouts` as the real one, and returns the most rounds that any of them needs.
