@@ -1,12 +1,7 @@
 # Notes
 
 ## Open questions
-- **What should `suggest --budget` do when the cut experiment would rule nothing out?** The ticket
-  says to print it, but rule 9 forbids that, and the same useless experiment would come back at every
-  round. It happens in the second round with a budget of 2, where `format; append a 512` is already
-  in the trace. Rule 9 is kept: `suggest` prints no experiment, says why on standard error, and exits
-  with 0. It doesn't look for another that fits, since the ticket has it choose as it does with no
-  budget. Should it?
+None.
 
 ## Rules that must always hold
 1. Findings come only from file calls and the sector traffic that they cause.
@@ -23,6 +18,8 @@
 10. With a budget, `suggest` never prints an experiment of more calls than that.
 11. A true trace that's cut short at any byte is either refused or keeps the real setting.
 12. Runs of `repeat` on one system, joined in any order, make a trace that keeps the real setting.
+13. With a budget, `suggest` gives up only if none of its experiments, once cut, would rule out a
+    layout.
 
 ## Other rules
 - "Exact" means that no other setting of README.md's family fits. The sealed system is simulated.
@@ -60,7 +57,8 @@
 - With no budget, on a volume of 1024 MiB or more, at most 40 suggested experiments make every
   finding exact.
 - `suggest --budget` takes a whole number of at least 2, which like any option's has to fit in 64
-  bits with a sign. It doesn't change which experiment is chosen, but cuts it to that many calls.
+  bits with a sign.
 - `suggest` prints nothing once one layout is left. On a smaller volume it may know no experiment
-  that would help. It then says so on standard error, and exits with 0.
+  that would help, even uncut. It then blames the volume on standard error, whatever the budget, and
+  exits with 0.
 - With 2,000 calls on files of up to 4 MiB, each command takes a few seconds at most.

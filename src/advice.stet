@@ -21,10 +21,10 @@ pub type Advice =
   | run(Script)
   | settled           // One layout is left.
   | volume_too_small  // No experiment that it knows would help.
-  | budget_too_small  // The next experiment would rule nothing out, once it's cut.
+  | budget_too_small  // Some would help, but none once it's cut.
 
 // Cuts the next experiment to the budget. That may lose the calls that tell the candidates apart,
-// so what's left has to be checked again.
+// so what's left has to be checked again, and then another experiment may have to take its place.
 pub fn advise(candidates: Candidates, budget: Budget?) -> Advice uses nothing {
   claim if result is :run(script) and budget is some(limit) { call_count(script.steps) <= limit }
 
@@ -35,10 +35,10 @@ pub fn advise(candidates: Candidates, budget: Budget?) -> Advice uses nothing {
     }
   }
 
-  // The budget doesn't change the choice, and an experiment that fits is left as it is.
+  // The budget changes the choice only if the cut spoils it, and one that fits is left as it is.
   claim if next_experiment(candidates) is some(whole) {
     if budget is some(limit) and call_count(whole.steps) > limit {
-      result == :run(whole.cut_to(limit)) or result == :budget_too_small
+      result == :run(whole.cut_to(limit)) or not divides(candidates, whole.cut_to(limit).calls())
     } else {
       result == :run(whole)
     }
@@ -60,8 +60,12 @@ pub fn advise(candidates: Candidates, budget: Budget?) -> Advice uses nothing {
   }
 
   limit = budget else return :run(whole)
-  script = whole.cut_to(limit)
-  if divides(candidates, script.calls()) { :run(script) } else { :budget_too_small }
+  for choice in [whole].list() + proposals(candidates) {
+    script = choice.cut_to(limit)
+    if divides(candidates, script.calls()) { return :run(script) }
+  }
+
+  :budget_too_small
 }
 
 // Returns none if no experiment that it knows would tell any two candidates apart.

@@ -127,7 +127,7 @@ fn suggest(volume: Mebibytes, budget: Budget?) -> u8 uses Stdin, Console, Log {
       :volume_too_small =>
         Log.line("deduce: no experiment that it knows would narrow this on so small a volume")
       :budget_too_small =>
-        Log.line("deduce: the next experiment would rule nothing out on so small a budget")
+        Log.line("deduce: no experiment that it knows would narrow this on so small a budget")
     }
   })
 }

@@ -667,7 +667,7 @@ test "suggest says so when no cut experiment would rule anything out" with scena
   )
 
   with_tool(() => {
-    stderr = "deduce: the next experiment would rule nothing out on so small a budget\n"
+    stderr = "deduce: no experiment that it knows would narrow this on so small a budget\n"
     expect run_command("suggest --budget {budget}", input) == CommandResult { stderr }
   })
 }
