@@ -28,10 +28,13 @@ fn Blocks.touch(edit self, sector: Int, is_changed: Bool) {
   was_changed = was_changed or is_changed
 }
 
+// Data blocks that lie side by side. `index` is the first one's position in its file.
+pub data Piece { index: Int, span: Span }
+
 pub type FileMap {
   mapping: Mapping,
   pub readonly block_count: Int = 0,
-  pub readonly spans: List<Span> = [],  // The data blocks, in the file's order.
+  pieces: List<Piece> = [],  // These are in the file's order.
   // The map's own blocks, by their height above the data. Overflow blocks are all at the lowest.
   levels: [List<Int>; indirect_levels] = [[], [], []],
 }
@@ -40,7 +43,7 @@ pub fn FileMap.new(mapping: Mapping) -> FileMap { FileMap { mapping } }
 
 // Maps the span after the file's last block.
 pub fn FileMap.add(edit self, edit blocks: Blocks, span: Span) {
-  last = @spans.last()?.end
+  last = @pieces.last()?.span.end
   match @mapping {
     :pointers(direct, width) =>
       @visit_pointers(edit blocks, direct, width, @block_count, @block_count + span.size(), true)
@@ -51,8 +54,20 @@ pub fn FileMap.add(edit self, edit blocks: Blocks, span: Span) {
     }
   }
 
-  if last == span.start { @spans[@spans.size - 1].end = span.end } else { @spans.push(span) }
+  if last == span.start {
+    @pieces[@pieces.size - 1].span.end = span.end
+  } else {
+    @pieces.push(Piece { index: @block_count, span })
+  }
+
   @block_count += span.size()
+}
+
+// Returns the pieces that hold the file's blocks `from..to`. A log may have a piece for each block,
+// so this mustn't go through the others.
+pub fn FileMap.pieces_in(self, from: Int, to: Int) -> [Piece] {
+  first = @pieces.partition_point(piece => piece.index + piece.span.size() <= from)
+  @pieces[first..@pieces.partition_point(piece => piece.index < to)]
 }
 
 // Reads what leads to the file's blocks `from..to`. Only pointers can skip the ones before.
@@ -60,18 +75,16 @@ pub fn FileMap.look_up(edit self, edit blocks: Blocks, from: Int, to: Int) {
   match @mapping {
     :pointers(direct, width) => @visit_pointers(edit blocks, direct, width, from, to, false)
     :extents(in_record) => {
-      var passed = 0
-      for at, span in @spans {
-        if passed >= to { break }
+      for at in in_record..@pieces_in(0, to).size {
         @visit_extent(edit blocks, at - in_record, false)
-        passed += span.size()
       }
     }
     :chain(width) => {
       // A block's number is in the entry of the block before it.
       var left = to - 1
-      for span in @spans {
+      for piece in @pieces {
         if left <= 0 { break }
+        span = piece.span
         visit_table(edit blocks, width, span.start, min(span.start + left, span.end), false)
         left -= span.size()
       }
@@ -82,7 +95,7 @@ pub fn FileMap.look_up(edit self, edit blocks: Blocks, from: Int, to: Int) {
 // Reads the whole map, and frees its blocks and the file's.
 pub fn FileMap.release(edit self, edit blocks: Blocks) {
   @look_up(edit blocks, 0, @block_count)
-  for span in @spans { blocks.free.release(span) }
+  for piece in @pieces { blocks.free.release(piece.span) }
   for level in @levels {
     for block in level { blocks.free.release(Span { start: block, end: block + 1 }) }
   }
@@ -149,7 +162,7 @@ fn FileMap.descend(edit self, edit blocks: Blocks, width: Width, index: Int) -> 
 fn FileMap.add_extent(edit self, edit blocks: Blocks, in_record: ExtentCount, is_joined: Bool) {
   // The last extent is reached by the links, each of which begins an overflow block.
   for at in 1..@levels[0].size { blocks.touch(blocks.sector(@levels[0][at - 1], 0), false) }
-  spilled = @spans.size - in_record
+  spilled = @pieces.size - in_record
   @visit_extent(edit blocks, spilled - 1, is_joined)
   if is_joined { return }
 

@@ -115,17 +115,15 @@ fn File.transfer(
 ) -> Traffic {
   if @map.block_count == 0 or from >= to { return reads(blocks, name) }
 
-  @map.look_up(edit blocks, from / blocks.size, to.ceil_div(blocks.size))
-  var traffic = reads(blocks, name), start = 0
-  for span in @map.spans {
-    end = start + span.size() * blocks.size
-    if from < end and start < to {
-      first = blocks.sector(span.start, max(from, start) - start)
-      last = blocks.sector(span.start, min(to, end) - 1 - start)
-      traffic.add(direction, first, last - first + 1)
-    }
-
-    start = end
+  (from_block, to_block) = (from / blocks.size, to.ceil_div(blocks.size))
+  @map.look_up(edit blocks, from_block, to_block)
+  var traffic = reads(blocks, name)
+  for piece in @map.pieces_in(from_block, to_block) {
+    start = piece.index * blocks.size
+    end = start + piece.span.size() * blocks.size
+    first = blocks.sector(piece.span.start, max(from, start) - start)
+    last = blocks.sector(piece.span.start, min(to, end) - 1 - start)
+    traffic.add(direction, first, last - first + 1)
   }
 
   traffic
