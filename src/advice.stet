@@ -7,6 +7,7 @@ import ./calls { Call, Outcome }
 import ./candidates { Candidates }
 import ./layout { BlockSize, Layout, Mebibytes, sector_bytes }
 import ./question { Question, Sample }
+import ./replica/records { Records }
 import ./replica/replica { Replica, Shape }
 import ./script { Script, call_count }
 import ./setting { Setting }
@@ -141,9 +142,10 @@ fn divides(candidates: Candidates, calls: [Call]) -> Bool {
 
 // Stops at the first call that's refused, as `repeat` does.
 fn outcomes(layout: Layout, volume: Mebibytes, calls: [Call]) -> List<Outcome> {
-  var replica = Replica(Shape.of(layout), volume), predicted = List<Outcome>()
+  var replica = Replica(Shape.of(layout), volume), records = Records()
+  var predicted = List<Outcome>()
   for call in calls {
-    outcome = replica.predict(call, layout.inline_limit)
+    outcome = replica.predict(edit records, call, layout.inline_limit)
     predicted.push(outcome)
     if outcome.refusal is not none { break }
   }

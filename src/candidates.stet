@@ -2,17 +2,20 @@
 //
 // An inline limit only decides whether a file stays in its record, and an append's traffic shows
 // that whatever the other settings are. So the layouts that fit are every pairing of some shapes
-// with some limits, and those limits all lead to the same state. One replica stands for them all.
+// with some limits, and those limits all lead to the same state. One replica stands for them all,
+// and every replica has the same records.
 import ./calls { Observation }
 import ./layout {
   BlockSize, InlineLimit, Layout, Mapping, Mebibytes, Placement, block_sizes, max_inline_limit,
 }
+import ./replica/records { Records }
 import ./replica/replica { Replica, Shape }
 import ./setting { Setting, Topic, setting_of }
 
 pub type Candidates {
   pub readonly volume: Mebibytes,
   pub readonly limits: List<InlineLimit>,
+  records: Records,
   replicas: List<Replica>,
 }
   claim @limits.is_empty() == @replicas.is_empty()
@@ -32,7 +35,7 @@ pub fn Candidates.new(volume: Mebibytes) -> Candidates {
   prove shapes.has(Shape { block_size: 512, mapping: :chain(4), placement: :first_fit })
   limits = List.filled_by(max_inline_limit + 1, limit => InlineLimit(limit))
   prove every limit: InlineLimit { limits[limit] == limit }
-  Candidates { volume, limits, replicas }
+  Candidates { volume, limits, records: Records(), replicas }
 }
 
 fn all_shapes() -> List<Shape> {
@@ -70,20 +73,22 @@ pub fn Candidates.narrow(edit self, seen: Observation) {
     if @has(layout) { (old self).has(layout) }
   }
 
-  // Every replica has files of the same sizes, so any can speak for the limits.
-  first = @replicas.first() else return
-  @limits.retain(limit => first.allows_limit(seen, limit))
+  (least, greatest) = @records.limits_allowed(seen)
+  @limits.retain(limit => least <= limit <= greatest)
 
   var kept = 0
   if @limits.first() is some(limit) {
-    for at in 0..@replicas.size {
-      invariant every replica in @replicas {
-        any was in old @replicas { was.shape == replica.shape }
-      }
+    match @records.begin(seen.call, limit) {
+      :done(outcome) => if outcome == seen.outcome { kept = @replicas.size }
+      :needs(work) => for at in 0..@replicas.size {
+        invariant every replica in @replicas {
+          any was in old @replicas { was.shape == replica.shape }
+        }
 
-      if @replicas[at].predict(seen.call, limit) != seen.outcome { continue }
-      @replicas.swap(kept, at)
-      kept += 1
+        if @replicas[at].finish(work) != seen.outcome { continue }
+        @replicas.swap(kept, at)
+        kept += 1
+      }
     }
   }
 

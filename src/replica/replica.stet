@@ -2,11 +2,12 @@
 //
 // This follows the simulator's rules, and its tests compare the two. The simulator itself is
 // sealed, and is too slow to run for thousands of layouts, since it stores every pointer.
-import /src/calls { Call, FileName, Observation, Outcome, Refusal }
+import /src/calls { Call, FileName, Outcome, Refusal }
 import /src/layout { BlockSize, InlineLimit, Layout, Mapping, Mebibytes, Placement, sector_bytes }
 import /src/traffic { Direction, Traffic }
 import ./file_map { Blocks, FileMap, table_sector }
 import ./free_list { FreeList }
+import ./records { BlockWork, Records, record_sector }
 
 // A layout without its inline limit.
 pub data Shape { block_size: BlockSize, mapping: Mapping, placement: Placement }
@@ -19,14 +20,13 @@ pub fn Shape.of(layout: Layout) -> Shape {
   Shape { block_size: layout.block_size, mapping: layout.mapping, placement: layout.placement }
 }
 
+// The blocks of a volume. Its records are kept apart, so that replicas can share them.
 pub type Replica {
   pub readonly shape: Shape,
   volume: Mebibytes,
   blocks: Blocks,
-  files: Map<FileName, File> = Map(),
+  maps: Map<FileName, FileMap> = Map(),  // A file that's in its record has none.
 }
-
-type File { size: Int = 0, map: FileMap }
 
 pub fn Replica.new(shape: Shape, volume: Mebibytes) -> Replica {
   claim result.shape == shape
@@ -39,45 +39,43 @@ pub fn Replica.new(shape: Shape, volume: Mebibytes) -> Replica {
 }
 
 // A refused call isn't undone, so only `format` may follow it.
-pub fn Replica.predict(edit self, call: Call, inline_limit: InlineLimit) -> Outcome {
+pub fn Replica.predict(
+  edit self,
+  edit records: Records,
+  call: Call,
+  inline_limit: InlineLimit,
+) -> Outcome {
+  match records.begin(call, inline_limit) {
+    :done(outcome) => outcome
+    :needs(work) => @finish(work)
+  }
+}
+
+// Does the rest of a call that the records have begun, and returns the outcome of all of it.
+pub fn Replica.finish(edit self, work: BlockWork) -> Outcome {
   claim @shape == old @shape
 
   @blocks.touched.clear()
-  match call {
-    :format => {
+  match work {
+    :wipe => {
       self = Replica(@shape, @volume)
       Outcome { traffic: Traffic() }
     }
-    :append(name, bytes) => @append(name, bytes, inline_limit) catch reason {
-      @refuse(name, reason)
-    }
-    :read(name, offset, bytes) => @read(name, offset, bytes) catch reason { @refuse(name, reason) }
-    :remove(name) => @remove(name) catch reason { @refuse(name, reason) }
+    :write(name, from, to) => @write(name, from, to) catch reason { @refuse(name, reason) }
+    :read(name, from, to) => @read(name, from, to) catch reason { @refuse(name, reason) }
+    :release(name) => @release(name) catch reason { @refuse(name, reason) }
   }
 }
 
-// Returns whether the limit agrees with what a call shows of it, whatever the other settings are.
-// Bytes that stay in the record go straight to it. Any others are written before it, or refused.
-pub fn Replica.allows_limit(self, seen: Observation, inline_limit: InlineLimit) -> Bool {
-  :append(name, bytes) = seen.call else return true
-  size = (@files.get(name)?.size else 0) + bytes
-  stayed = seen.outcome.traffic.first_written() == record_sector(name)
-  bytes == 0 or stayed == (size <= inline_limit)
-}
-
-fn Replica.append(edit self, name: FileName, bytes: Size, inline_limit: InlineLimit) -> Outcome {
-  edit file = @files.get_or_insert(name, File { map: FileMap(@shape.mapping) })
-
-  // A file that outgrows its record moves out whole.
-  from = if file.map.block_count == 0 { 0 } else { file.size }
-  file.size += bytes
-  needed = if file.size <= inline_limit { 0 } else { file.size.ceil_div(@blocks.size) }
-  while file.map.block_count < needed {
-    span = @blocks.free.allocate(needed - file.map.block_count)
-    file.map.add(edit @blocks, span)
+fn Replica.write(edit self, name: FileName, from: Int, to: Int) -> Outcome {
+  edit map = @maps.get_or_insert(name, FileMap(@shape.mapping))
+  needed = to.ceil_div(@blocks.size)
+  while map.block_count < needed {
+    span = @blocks.free.allocate(needed - map.block_count)
+    map.add(edit @blocks, span)
   }
 
-  var traffic = file.transfer(edit @blocks, name, :writing, from, file.size)
+  var traffic = transfer(edit map, edit @blocks, name, :writing, from, to)
   traffic.add(:writing, record_sector(name))
   for sector, is_changed in @blocks.touched {
     if is_changed { traffic.add(:writing, sector) }
@@ -86,15 +84,14 @@ fn Replica.append(edit self, name: FileName, bytes: Size, inline_limit: InlineLi
   Outcome { traffic }
 }
 
-fn Replica.read(edit self, name: FileName, offset: Size, bytes: Size) -> Outcome {
-  edit file = @files.get(name) else fail Refusal.no_such_file
-  end = min(offset + bytes, file.size)
-  Outcome { traffic: file.transfer(edit @blocks, name, :reading, offset, end) }
+fn Replica.read(edit self, name: FileName, from: Int, to: Int) -> Outcome {
+  edit map = @maps.get(name) else panic("a file that has left its record has a map")
+  Outcome { traffic: transfer(edit map, edit @blocks, name, :reading, from, to) }
 }
 
-fn Replica.remove(edit self, name: FileName) -> Outcome {
-  var file = @files.swap_remove(name) else fail Refusal.no_such_file
-  file.map.release(edit @blocks)
+fn Replica.release(edit self, name: FileName) -> Outcome {
+  var map = @maps.swap_remove(name) else panic("a file that has left its record has a map")
+  map.release(edit @blocks)
   var traffic = reads(@blocks, name)
   traffic.add(:writing, record_sector(name))
   Outcome { traffic }
@@ -105,20 +102,18 @@ fn Replica.refuse(self, name: FileName, refusal: Refusal) -> Outcome {
 }
 
 // Returns a call's traffic as far as its transfer of the file's bytes `from..to`.
-fn File.transfer(
-  edit self,
+fn transfer(
+  edit map: FileMap,
   edit blocks: Blocks,
   name: FileName,
   direction: Direction,
   from: Int,
   to: Int,
 ) -> Traffic {
-  if @map.block_count == 0 or from >= to { return reads(blocks, name) }
-
   (from_block, to_block) = (from / blocks.size, to.ceil_div(blocks.size))
-  @map.look_up(edit blocks, from_block, to_block)
+  map.look_up(edit blocks, from_block, to_block)
   var traffic = reads(blocks, name)
-  for piece in @map.pieces_in(from_block, to_block) {
+  for piece in map.pieces_in(from_block, to_block) {
     start = piece.index * blocks.size
     end = start + piece.span.size() * blocks.size
     first = blocks.sector(piece.span.start, max(from, start) - start)
@@ -136,5 +131,3 @@ fn reads(blocks: Blocks, name: FileName) -> Traffic {
   for sector, _ in blocks.touched { traffic.add(:reading, sector) }
   traffic
 }
-
-fn record_sector(name: FileName) -> Int { 1 + Int(name) - Int('a') }

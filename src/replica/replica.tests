@@ -1,5 +1,5 @@
 import random
-import /src/calls { Volume }
+import /src/calls { Observation, Volume }
 import /src/script { Script }
 import /src/simulator/file_system { FileSystem }
 import /src/samples { random_call }
@@ -7,15 +7,15 @@ import /src/samples { random_call }
 // Makes each call on both, with a `format` after any that's refused, and returns the refusals.
 fn compare(layout: Layout, volume: Mebibytes, calls: [Call]) -> List<Refusal> {
   inline_limit = layout.inline_limit
-  var replica = Replica(Shape.of(layout), volume)
+  var replica = Replica(Shape.of(layout), volume), records = Records()
   var refusals = List<Refusal>()
   with Volume = FileSystem(layout, volume) {
     for call in calls {
-      predicted = Observation { call, outcome: replica.predict(call, inline_limit) }
+      predicted = Observation { call, outcome: replica.predict(edit records, call, inline_limit) }
       expect "{predicted}" == "{Observation { call, outcome: Volume.perform(call) }}"
       if predicted.outcome.refusal is some(refusal) {
         refusals.push(refusal)
-        expect replica.predict(:format, inline_limit) == Volume.perform(:format)
+        expect replica.predict(edit records, :format, inline_limit) == Volume.perform(:format)
       }
     }
   }
