@@ -10,6 +10,9 @@ pub const table_sector = 32
 const indirect_levels = 3
 const extent_bytes = 8
 
+// It's quicker to go through this many pieces than to bisect them.
+const few_pieces = 32
+
 // The volume's blocks, and what the call that's under way has done with the maps.
 pub data Blocks {
   size: BlockSize,
@@ -63,11 +66,16 @@ pub fn FileMap.add(edit self, edit blocks: Blocks, span: Span) {
   @block_count += span.size()
 }
 
-// Returns the pieces that hold the file's blocks `from..to`. A log may have a piece for each block,
-// so this mustn't go through the others.
-pub fn FileMap.pieces_in(self, from: Int, to: Int) -> [Piece] {
-  first = @pieces.partition_point(piece => piece.index + piece.span.size() <= from)
-  @pieces[first..@pieces.partition_point(piece => piece.index < to)]
+// Returns the piece that holds the file's block `index`, and those after it. A log may have a piece
+// for each block, which would be too many to go through at each call.
+pub fn FileMap.pieces_from(self, index: Int) -> [Piece] {
+  begun = if @pieces.size <= few_pieces {
+    @pieces.find_where(piece => piece.index > index) else @pieces.size
+  } else {
+    @pieces.partition_point(piece => piece.index <= index)
+  }
+
+  @pieces[begun - 1..]
 }
 
 // Reads what leads to the file's blocks `from..to`. Only pointers can skip the ones before.
@@ -75,7 +83,8 @@ pub fn FileMap.look_up(edit self, edit blocks: Blocks, from: Int, to: Int) {
   match @mapping {
     :pointers(direct, width) => @visit_pointers(edit blocks, direct, width, from, to, false)
     :extents(in_record) => {
-      for at in in_record..@pieces_in(0, to).size {
+      for at, piece in @pieces {
+        if piece.index >= to { break }
         @visit_extent(edit blocks, at - in_record, false)
       }
     }

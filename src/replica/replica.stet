@@ -110,11 +110,11 @@ fn transfer(
   from: Int,
   to: Int,
 ) -> Traffic {
-  (from_block, to_block) = (from / blocks.size, to.ceil_div(blocks.size))
-  map.look_up(edit blocks, from_block, to_block)
+  map.look_up(edit blocks, from / blocks.size, to.ceil_div(blocks.size))
   var traffic = reads(blocks, name)
-  for piece in map.pieces_in(from_block, to_block) {
+  for piece in map.pieces_from(from / blocks.size) {
     start = piece.index * blocks.size
+    if start >= to { break }
     end = start + piece.span.size() * blocks.size
     first = blocks.sector(piece.span.start, max(from, start) - start)
     last = blocks.sector(piece.span.start, min(to, end) - 1 - start)
