@@ -62,3 +62,5 @@ None.
   that would help, even uncut. It then blames the volume on standard error, whatever the budget, and
   exits with 0.
 - With 2,000 calls on files of up to 4 MiB, each command takes a few seconds at most.
+- A call that touches only a record takes no longer as more layouts fit. With pointers, a call takes
+  hardly longer as its file breaks into more pieces.
