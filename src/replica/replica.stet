@@ -45,6 +45,8 @@ pub fn Replica.predict(
   call: Call,
   inline_limit: InlineLimit,
 ) -> Outcome {
+  claim @shape == old @shape
+
   match records.begin(call, inline_limit) {
     :done(outcome) => outcome
     :needs(work) => @finish(work)
