@@ -1,7 +1,7 @@
 # Notes
 
 ## Open questions
-None.
+REVIEWS.md has four for the owner that are still open: numbers 3, 4, 5 and 7.
 
 ## Rules that must always hold
 1. Findings come only from file calls and the sector traffic that they cause.
