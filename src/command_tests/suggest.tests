@@ -94,10 +94,10 @@ test "following the suggestions settles a system like ext2" with scenarios {
   })
 }
 
-test "suggest prints nothing once one layout is left" with scenarios {
-  with_tool(() => {
-    expect run_command("suggest", settling_trace) == CommandResult {}
-  })
+test "suggest prints nothing once one layout is left, with or without a budget" with scenarios {
+  command = each("suggest", "suggest --budget 2")
+  input = each(settling_trace, before_extents + counting_extents + finding_placement)
+  with_tool(() => { expect run_command(command, input) == CommandResult {} })
 }
 
 test "suggest says so when a small volume leaves it no experiment" with scenarios {
@@ -138,13 +138,6 @@ test "an experiment that fits the budget is unchanged, however long the trace is
   with_tool(() => {
     expect run_command("suggest {option}", before_extents + counting_extents)
       == CommandResult { stdout }
-  })
-}
-
-test "with a budget too, suggest prints nothing once one layout is left" with scenarios {
-  with_tool(() => {
-    input = before_extents + counting_extents + finding_placement
-    expect run_command("suggest --budget 2", input) == CommandResult {}
   })
 }
 
@@ -201,19 +194,5 @@ test "the help describes a suggestion's budget" with scenarios {
     expect run_command("--help").stdout.contains("--budget")
     expect run_command("suggest --help").stdout
       .contains("--budget CALLS        cut the experiment to at most this many calls (at least 2)")
-  })
-}
-
-test "with a budget too, suggest names the line of a trace that fits no layout" with scenarios {
-  input = """
-    format -> no traffic
-    append a 100 -> read 1, wrote 1
-    append b 50 -> read 2, wrote 32, 2
-
-    """
-
-  with_tool(() => {
-    stderr = "deduce: line 3: no layout gives the trace as far as this\n"
-    expect run_command("suggest --budget 20", input) == CommandResult { exit_code: 1, stderr }
   })
 }

@@ -3,11 +3,15 @@ import server/scenarios { CommandResult, run_command }
 import /src/main { ext2, with_tool }
 
 test "a trace that fits no layout names the line by which none is left" with scenarios {
-  command = each("explain", "suggest", "suggest --budget 2")
+  command = each("explain", "suggest", "suggest --budget 2", "suggest --budget 20")
   (input, line) = each(
     (
       "format -> no traffic\nappend a 100 -> read 1, wrote 1\n\nformat -> no traffic\nappend a 50 -> read 1, wrote 32, 1\nread a 0 1 -> read 1, 32\n",
       5,
+    ),
+    (
+      "format -> no traffic\nappend a 100 -> read 1, wrote 1\nappend b 50 -> read 2, wrote 32, 2\n",
+      3,
     ),
     ("format -> read 1\n", 1),
     ("format -> no traffic\nremove a -> read 1, wrote 1\n", 2),
