@@ -13,6 +13,19 @@ test "options choose the hidden settings" with scenarios {
   })
 }
 
+test "an option that hides a setting overrides the seed" with scenarios {
+  command = "unseal --seed 5 --block-size 2048 --inline-limit 496 --mapping pointers:0:8 --placement worst-fit"
+  stdout = """
+    Block size: 2048
+    Inline limit: 496
+    Mapping: pointers:0:8
+    Placement: worst-fit
+
+    """
+
+  with_tool(() => { expect run_command(command) == CommandResult { stdout } })
+}
+
 test "a setting from outside the family is refused" with scenarios {
   option = each("--block-size 1000", "--block-size 256", "--inline-limit 497", "--mapping chain:2")
   with_tool(() => {

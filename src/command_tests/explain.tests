@@ -173,14 +173,72 @@ test "an exact mapping has no sentences while the block size is open" with scena
 
     """
 
-  findings = """
+  stdout = """
     Block size: one of 512, 1024, 2048, 4096, 8192, 16384 (experiment 1)
     Inline limit: one of 0..496 (no experiments)
     Mapping: exactly extents:1 (experiment 1)
-    Placement: one of
+    Placement: one of first-fit, next-fit, best-fit, worst-fit (no experiments)
+
+    Layouts that fit: 11,928 of 1,590,400
+
+    Experiment 1: from line 1
+      calls: format; append a 16384; append b 999424; append a 16384
+      saw:   append a 16384 -> read 1, wrote 32-63, 1
+      saw:   append b 999424 -> read 2, wrote 64-2015, 2
+      saw:   append a 16384 -> read 1, refused: the volume is full
+
     """
 
   with_tool(() => {
-    expect run_command("explain --volume 1", input).stdout.starts_with(findings)
+    expect run_command("explain --volume 1", input) == CommandResult { stdout }
+  })
+}
+
+// The 32 direct pointers rest on experiment 2, which README.md gives as a limit.
+test "an experiment that shortens no list is shown, but isn't cited" with scenarios {
+  input = """
+    format -> no traffic
+    append a 512 -> read 1, wrote 32, 1
+    format -> no traffic
+    append a 16384 -> read 1, wrote 32-63, 1
+    format -> no traffic
+    append a 512 -> read 1, wrote 32, 1
+    append b 512 -> read 2, wrote 33, 2
+    format -> no traffic
+    append a 49664 -> read 1, 129, wrote 32-128, 1, 129
+
+    """
+
+  stdout = """
+    Block size: exactly 512 (experiments 1, 3)
+      Files are given space 512 bytes at a time.
+    Inline limit: one of 0..496 (no experiments)
+    Mapping: exactly pointers:32:4 (experiments 1, 3..4)
+      A record has 32 direct pointers, and a pointer is 4 bytes.
+      A map block appears past 16384 bytes, and a second level past 81920 bytes.
+    Placement: one of first-fit, next-fit, best-fit, worst-fit (no experiments)
+
+    Layouts that fit: 1,988 of 1,590,400
+
+    Experiment 1: from line 1
+      calls: format; append a 512
+      saw:   append a 512 -> read 1, wrote 32, 1
+
+    Experiment 2: from line 3
+      calls: format; append a 16384
+      saw:   append a 16384 -> read 1, wrote 32-63, 1
+
+    Experiment 3: from line 5
+      calls: format; append a 512; append b 512
+      saw:   append b 512 -> read 2, wrote 33, 2
+
+    Experiment 4: from line 8
+      calls: format; append a 49664
+      saw:   append a 49664 -> read 1, 129, wrote 32-128, 1, 129
+
+    """
+
+  with_tool(() => {
+    expect run_command("explain", input.replace("\n", "\r\n")) == CommandResult { stdout }
   })
 }

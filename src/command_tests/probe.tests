@@ -29,6 +29,71 @@ test "probe finds the settings of a system like ext2" with scenarios {
   })
 }
 
+test "probe finds the least block size, inline limit and number of extents" with scenarios {
+  command = "probe --block-size 512 --inline-limit 0 --mapping extents:1 --placement worst-fit"
+  stdout = """
+    Block size: exactly 512 (experiment 1)
+      Files are given space 512 bytes at a time.
+    Inline limit: exactly 0 (experiments 2..7)
+      A file leaves its record at 1 byte.
+    Mapping: exactly extents:1 (experiments 8..9)
+      A record holds 1 extent.
+      A map block appears when a file is in 2 pieces.
+    Placement: exactly worst-fit (experiment 10)
+      New blocks go in the largest hole.
+
+    It took 10 experiments and 35 calls, which moved 366 sectors.
+    To run one again, pass its calls to `deduce repeat`, with the same system options.
+
+    Experiment 1: A block ends within 512 bytes.
+      calls: format; append a 65537; append b 512; append a 65536; read a 66048 1
+      saw:   append a 65537 -> read 1, wrote 32-160, 1
+      saw:   read a 66048 1 -> read 1, 290, 162
+
+    Experiment 2: A 64-byte file leaves its record.
+      calls: format; append a 64
+      saw:   append a 64 -> read 1, wrote 32, 1
+
+    Experiment 3: A 31-byte file leaves its record.
+      calls: format; append a 31
+      saw:   append a 31 -> read 1, wrote 32, 1
+
+    Experiment 4: A 15-byte file leaves its record.
+      calls: format; append a 15
+      saw:   append a 15 -> read 1, wrote 32, 1
+
+    Experiment 5: A 7-byte file leaves its record.
+      calls: format; append a 7
+      saw:   append a 7 -> read 1, wrote 32, 1
+
+    Experiment 6: A 3-byte file leaves its record.
+      calls: format; append a 3
+      saw:   append a 3 -> read 1, wrote 32, 1
+
+    Experiment 7: A 1-byte file leaves its record.
+      calls: format; append a 1
+      saw:   append a 1 -> read 1, wrote 32, 1
+
+    Experiment 8: Offset 16384 of a file in one piece is reached through 0 sectors of map.
+      calls: format; append a 16896; read a 16384 1
+      saw:   read a 16384 1 -> read 1, 64
+
+    Experiment 9: Piece 2 of a scattered file is reached through 1 sector of map.
+      calls: format; append a 512; append b 512, append a 512; read a 512 1
+      saw:   read a 512 1 -> read 1, 35, 34
+
+    Experiment 10: A new file lands in the largest hole.
+      calls: format; append a 1024; append b 512; append c 512; append d 512; append e 1536; remove a; remove c; remove e; append f 512
+      saw:   append a 1024 -> read 1, wrote 32-33, 1
+      saw:   append c 512 -> read 3, wrote 35, 3
+      saw:   append e 1536 -> read 5, wrote 37-39, 5
+      saw:   append f 512 -> read 6, wrote 37, 6
+
+    """
+
+  with_tool(() => { expect run_command(command) == CommandResult { stdout } })
+}
+
 test "with no calls to spend, everything stays open" with scenarios {
   with_tool(() => {
     stdout = """
@@ -75,4 +140,47 @@ test "probe keeps to the budget, and may use all of it" with scenarios {
     expect result.exit_code == 0 and result.stdout.contains(" and {spent} calls, ")
     expect result.stdout.contains("\nPlacement: {verdict} first-fit")
   })
+}
+
+test "a budget that runs out partway leaves the later findings open" with scenarios {
+  command =
+    "probe --block-size 1024 --inline-limit 100 --mapping chain:4 --placement worst-fit --budget 12"
+  stdout = """
+    Block size: exactly 1024 (experiments 1..2)
+      Files are given space 1024 bytes at a time.
+    Inline limit: one of 96..127 (experiments 3..5)
+      The budget didn't cover the experiments that might narrow this.
+    Mapping: one of pointers:0..32:4, pointers:0..32:8, extents:1..32, chain:4, chain:8 (no experiments)
+      The budget didn't cover the experiments that might narrow this.
+    Placement: one of first-fit, next-fit, best-fit, worst-fit (no experiments)
+      The budget didn't cover the experiments that might narrow this.
+
+    It took 5 experiments and 12 calls, which moved 284 sectors.
+    To run one again, pass its calls to `deduce repeat`, with the same system options.
+
+    Experiment 1: A block goes on past 512 bytes.
+      calls: format; append a 65537; append b 512; append a 65536; read a 66048 1
+      saw:   append a 65537 -> read 1, 32, wrote 8224-8352, 1, 32
+      saw:   read a 66048 1 -> read 1, 32, 8353
+
+    Experiment 2: A block ends within 1024 bytes.
+      calls: format; append a 65537; append b 512; append a 65536; read a 66560 1
+      saw:   append a 65537 -> read 1, 32, wrote 8224-8352, 1, 32
+      saw:   read a 66560 1 -> read 1, 32, 8356
+
+    Experiment 3: A 64-byte file stays in its record.
+      calls: format; append a 64
+      saw:   append a 64 -> read 1, wrote 1
+
+    Experiment 4: A 128-byte file leaves its record.
+      calls: format; append a 128
+      saw:   append a 128 -> read 1, wrote 8224, 1
+
+    Experiment 5: A 96-byte file stays in its record.
+      calls: format; append a 96
+      saw:   append a 96 -> read 1, wrote 1
+
+    """
+
+  with_tool(() => { expect run_command(command) == CommandResult { stdout } })
 }

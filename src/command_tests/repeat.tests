@@ -41,6 +41,25 @@ test "repeat prints each call's traffic, and stops at a refusal" with scenarios 
   })
 }
 
+test "repeat stops when a chain has filled the volume" with scenarios {
+  command = "repeat --block-size 65536 --inline-limit 60 --mapping chain:8 --placement best-fit --volume 1 '2 times append a 393216, append b 65536; read a 393215 2; append c 65536; append c 1; remove a'"
+  stdout = """
+    format -> no traffic
+    append a 393216 -> read 1, 32, wrote 128-895, 1, 32
+    append b 65536 -> read 2, wrote 896-1023, 2
+    append a 393216 -> read 1, 32, wrote 1024-1791, 1, 32
+    append b 65536 -> read 2, 32, wrote 1792-1919, 2, 32
+    read a 393215 2 -> read 1, 32, 895, 1024
+    append c 65536 -> read 3, wrote 1920-2047, 3
+    append c 1 -> read 3, refused: the volume is full
+
+    """
+
+  with_tool(() => {
+    expect run_command(command) == CommandResult { exit_code: 1, stdout }
+  })
+}
+
 test "repeat begins with one format, if it makes any call" with scenarios {
   (calls, exit_code, stdout) = each(
     ("append e 4096", 0, "format -> no traffic\nappend e 4096 -> read 5, wrote 32-39, 5\n"),

@@ -94,6 +94,27 @@ test "following the suggestions settles a system like ext2" with scenarios {
   })
 }
 
+test "suggest halves the numbers of direct pointers that are open" with scenarios {
+  input = """
+    format -> no traffic
+    append a 60 -> read 1, wrote 1
+    append a 1 -> read 1, wrote 32, 1
+    append b 512 -> read 2, wrote 40, 2
+    format -> no traffic
+    append a 397312 -> read 1, 808, wrote 32-807, 1, 808
+
+    """
+
+  stdout = """
+    format; append a 69632
+
+    """
+
+  with_tool(() => {
+    expect run_command("suggest", input) == CommandResult { stdout }
+  })
+}
+
 test "suggest prints nothing once one layout is left, with or without a budget" with scenarios {
   command = each("suggest", "suggest --budget 2")
   input = each(settling_trace, before_extents + counting_extents + finding_placement)
@@ -108,6 +129,48 @@ test "suggest says so when a small volume leaves it no experiment" with scenario
     expect run_command("suggest --volume 1 --budget 2", trace) == CommandResult { stderr }
     expect run_command("explain --volume 1", trace).stdout
       .contains("Mapping: one of pointers:15..32:4, pointers:15..32:8, extents:8..32 (")
+  })
+}
+
+// One that it doesn't know would fit, which README.md gives as a limit.
+test "suggest blames the volume and not the budget, if no whole experiment would help"
+    with scenarios {
+  input = """
+    format -> no traffic
+    append a 496 -> read 1, wrote 1
+    append a 982544 -> read 1, wrote 128-2047, 1
+    format -> no traffic
+    append a 65536 -> read 1, wrote 128-255, 1
+    append b 65536 -> read 2, wrote 256-383, 2
+    append a 65536 -> read 1, wrote 384-511, 1
+    append b 65536 -> read 2, wrote 512-639, 2
+    append a 65536 -> read 1, wrote 640-767, 1
+    append b 65536 -> read 2, wrote 768-895, 2
+    append a 65536 -> read 1, wrote 896-1023, 1
+    append b 65536 -> read 2, wrote 1024-1151, 2
+    append a 65536 -> read 1, wrote 1152-1279, 1
+    append b 65536 -> read 2, wrote 1280-1407, 2
+    append a 65536 -> read 1, wrote 1408-1535, 1
+    append b 65536 -> read 2, wrote 1536-1663, 2
+    append a 65536 -> read 1, wrote 1664-1791, 1
+    append b 65536 -> read 2, wrote 1792-1919, 2
+    append a 65536 -> read 1, wrote 1920-2047, 1
+    format -> no traffic
+    append a 131072 -> read 1, wrote 128-383, 1
+    append b 65536 -> read 2, wrote 384-511, 2
+    append c 65536 -> read 3, wrote 512-639, 3
+    append d 65536 -> read 4, wrote 640-767, 4
+    append e 196608 -> read 5, wrote 768-1151, 5
+    remove a -> read 1, wrote 1
+    remove c -> read 3, wrote 3
+    remove e -> read 5, wrote 5
+    append f 65536 -> read 6, wrote 512-639, 6
+
+    """
+
+  stderr = "deduce: no experiment that it knows would narrow this on so small a volume\n"
+  with_tool(() => {
+    expect run_command("suggest --volume 1 --budget 2", input) == CommandResult { stderr }
   })
 }
 
