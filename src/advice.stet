@@ -24,8 +24,7 @@ pub type Advice =
   | volume_too_small  // No experiment that it knows would help.
   | budget_too_small  // Some would help, but none once it's cut.
 
-// Cuts the next experiment to the budget. That may lose the calls that tell the candidates apart,
-// so what's left has to be checked again, and then another experiment may have to take its place.
+// Chooses the first proposal that would rule out a layout, and cuts it to the budget.
 pub fn advise(candidates: Candidates, budget: Budget?) -> Advice uses nothing {
   claim if result is :run(script) and budget is some(limit) { call_count(script.steps) <= limit }
 
@@ -37,7 +36,7 @@ pub fn advise(candidates: Candidates, budget: Budget?) -> Advice uses nothing {
   }
 
   // The budget changes the choice only if the cut spoils it, and one that fits is left as it is.
-  claim if next_experiment(candidates) is some(whole) {
+  claim if first_helpful(candidates, proposals(candidates)) is some(whole) {
     if budget is some(limit) and call_count(whole.steps) > limit {
       result == :run(whole.cut_to(limit)) or not divides(candidates, whole.cut_to(limit).calls())
     } else {
@@ -56,48 +55,43 @@ pub fn advise(candidates: Candidates, budget: Budget?) -> Advice uses nothing {
     }
   }
 
-  whole = next_experiment(candidates) else {
+  scripts = proposals(candidates)
+  choice = first_helpful(candidates, scripts) else {
     return if candidates.count() > 1 { :volume_too_small } else { :settled }
   }
 
-  limit = budget else return :run(whole)
-  for choice in [whole].list() + proposals(candidates) {
-    script = choice.cut_to(limit)
-    if divides(candidates, script.calls()) { return :run(script) }
-  }
+  limit = budget else return :run(choice)
+  cut = choice.cut_to(limit)
+  if divides(candidates, cut.calls()) { return :run(cut) }
 
-  :budget_too_small
+  // The cut lost the calls that tell the candidates apart, so another experiment takes its place.
+  others = scripts.filter(script => script != choice).map(script => script.cut_to(limit))
+  :run(first_helpful(candidates, others) else return :budget_too_small)
 }
 
-// Returns none if no experiment that it knows would tell any two candidates apart.
-pub fn next_experiment(candidates: Candidates) -> Script? uses nothing {
-  // Whichever candidate is the real one, another would have given something else.
-  claim every real: Layout {
-    if result is some(script) {
-      any rival: Layout {
-        candidates.has(rival)
-          and outcomes(rival, candidates.volume, script.calls())
-            != outcomes(real, candidates.volume, script.calls())
-      }
-    }
-  }
-
-  proposals(candidates).first_where(script => divides(candidates, script.calls()))
+fn first_helpful(candidates: Candidates, scripts: [Script]) -> Script? {
+  scripts.first_where(script => divides(candidates, script.calls()))
 }
 
+// The experiments that it knows, for the block size, the inline limit, the mapping and the
+// placement, in that order. The last two count in blocks, so the block size has to come first.
 fn proposals(candidates: Candidates) -> List<Script> {
   shape = candidates.shapes().first() else return []
 
-  // The second file begins a block after the first. The later proposals can then count in blocks.
+  // File b begins one block after file a, which shows the block size.
   var scripts =
     [Script.of([:format, :append('a', sector_bytes), :append('b', sector_bytes)])].list()
+
+  // This file leaves its record with the lower half of the limits, and stays with the rest.
   middle_limit = candidates.limits[(candidates.limits.size - 1) / 2]
   scripts.push(Question.fits_record(middle_limit + 1).experiment())
+
   scripts.append(mapping_proposals(candidates.values(:mapping), shape.block_size))
   scripts.push(Question.lands(shape.block_size).experiment())
   scripts
 }
 
+// Each of these writes one file, and the map that it gets tells some of the open mappings apart.
 fn mapping_proposals(open: [Setting], block_size: BlockSize) -> List<Script> {
   var directs = List<Int>(), most_extents = 0
   for setting in open {
@@ -105,23 +99,42 @@ fn mapping_proposals(open: [Setting], block_size: BlockSize) -> List<Script> {
     if setting is :mapping(:extents(in_record)) { most_extents = max(most_extents, in_record) }
   }
 
-  // The first file's map is in the record, in one sector or in two, by its scheme and its width. A
-  // chain needs a longer file than pointers do, since its last block has no entry.
-  var lengths: List<Int> = [max(directs.max() else 0, 1) + wide_in_sector + 1]
-
-  // The next needs a map block with half of the counts. Shorter ones follow, in case it has no
-  // room.
   directs.sort()
-  for direct in reverse directs[..directs.size.ceil_div(2)] { lengths.push(direct + 1) }
-
-  var files = lengths.map(blocks => Sample { block_size, blocks, is_scattered: false })
-
-  // As a scattered file grows, one of its appends makes the first overflow block.
-  files.push(Sample { block_size, blocks: most_extents + 1, is_scattered: true })
+  var files = [file_for_scheme(directs.last() else 0, block_size)].list()
+  files.append(files_for_direct_pointers(directs, block_size))
+  files.push(file_for_extents(most_extents, block_size))
   files.map(file => Script { steps: file.setup() })
 }
 
+// Shows the scheme and its width. Extents map this file from its record. Pointers and a chain keep
+// its block numbers in different places, and need a second sector for them only if they're wide.
+fn file_for_scheme(most_direct: Int, block_size: BlockSize) -> Sample {
+  // A direct block has no number in those sectors, and a chain's last block has no entry.
+  unlisted = max(most_direct, 1)
+  Sample { block_size, blocks: unlisted + wide_in_sector + 1, is_scattered: false }
+}
+
+// Shows how many pointers are direct, where `directs` has the numbers that are still open, in
+// order. A file needs a map block just if it has more blocks than that, so the first file, which is
+// one block past the middle number, halves them. Shorter ones follow, in case it has no room.
+fn files_for_direct_pointers(directs: [Int], block_size: BlockSize) -> List<Sample> {
+  lower_half = directs[..directs.size.ceil_div(2)]
+  lower_half.reversed()
+    .map(direct => Sample { block_size, blocks: direct + 1, is_scattered: false })
+}
+
+// Shows how many extents a record holds. Each append adds an extent to this file, and the first
+// that doesn't fit in the record makes an overflow block.
+fn file_for_extents(most_extents: Int, block_size: BlockSize) -> Sample {
+  Sample { block_size, blocks: most_extents + 1, is_scattered: true }
+}
+
 // Returns whether it found two candidates that give the calls different outcomes.
+//
+// It needn't try every pairing of a shape with a limit. Suppose that every shape, at the lowest
+// limit, agrees with the first shape at the highest. Then the shapes agree with each other, and the
+// first agrees with itself at both limits. An append's traffic shows whether its file stayed in the
+// record, so each file stays at both limits or at neither, and those between make no difference.
 fn divides(candidates: Candidates, calls: [Call]) -> Bool {
   claim if result {
     any one: Layout, other: Layout {

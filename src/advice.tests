@@ -24,7 +24,7 @@ fn follow(seed: Int, volume: Mebibytes, calls: FewCalls) -> Candidates {
   var rng = random.new(seed), candidates = Candidates(volume), rounds = 0
   hidden = Layout.from_seed(seed)
   for seen in random_trace(edit rng, hidden, volume, calls) { candidates.narrow(seen) }
-  while next_experiment(candidates) is some(script) {
+  while advise(candidates, none) is :run(script) {
     before = candidates.count()
     for seen in run(hidden, volume, script) { candidates.narrow(seen) }
     expect 0 < candidates.count() < before
@@ -77,7 +77,7 @@ test "the suggestion is the first experiment that rules out a layout once it's c
     advice = advise(candidates, budget)
     cuts = proposals(candidates).map(script => copy script.calls().first_items(budget))
     helpful = cuts.first_where(cut => would_narrow(candidates, hidden, cut))
-    whole = next_experiment(candidates) else {
+    whole = first_helpful(candidates, proposals(candidates)) else {
       expect helpful is none
       expect advice == if candidates.count() == 1 { :settled } else { :volume_too_small }
       break
@@ -116,7 +116,7 @@ test "with room, any budget finds the inline limit, 3 the block size and 10 the 
 // Takes each of `layouts` as the real one, and returns the most rounds that any of them needs.
 fn rounds_to_settle(candidates: Candidates, layouts: [Layout]) -> Int {
   expect candidates.count() == layouts.size
-  script = next_experiment(candidates) else {
+  :run(script) = advise(candidates, none) else {
     expect layouts.size == 1
     return 0
   }
