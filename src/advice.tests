@@ -2,28 +2,33 @@
 import random
 import ./calls { Observation }
 import ./layout { Mapping }
-import ./samples { random_trace, record }
+import ./samples { SmallVolume, candidates_after, expect_kept, on_new_volume, random_trace, record }
 
 const most_rounds = 19
 
 type LargeVolume = Int where 1024 <= it <= 4096
-type SmallVolume = Int where 1 <= it <= 8
-type FewCalls = Int where 0 <= it <= 6
+type TightBudget = Int where 2 <= it <= 12
 
-// Returns what `repeat` would print.
+// How many calls the trace has before the first suggestion.
+type EarlierCalls = Int where 0 <= it <= 6
+
+// Runs a suggestion, which has to be one experiment.
 fn run(hidden: Layout, volume: Mebibytes, script: Script) -> List<Observation> {
   calls = script.calls()
   expect calls.first() == :format and calls.count(call => call == :format) == 1
-  trace = record(hidden, volume, calls)
-  refused = trace.find_where(seen => seen.outcome.refusal is not none) else return trace
-  trace[..=refused]
+  on_new_volume(hidden, volume, calls)
+}
+
+// Returns the candidates after a random trace of the layout that the seed hides.
+fn starting_candidates(seed: Int, volume: Mebibytes, calls: EarlierCalls) -> Candidates {
+  var rng = random.new(seed)
+  candidates_after(volume, random_trace(edit rng, Layout.from_seed(seed), volume, calls))
 }
 
 // Follows the suggestions from a random trace until there's none, and returns what's left.
-fn follow(seed: Int, volume: Mebibytes, calls: FewCalls) -> Candidates {
-  var rng = random.new(seed), candidates = Candidates(volume), rounds = 0
+fn follow(seed: Int, volume: Mebibytes, calls: EarlierCalls) -> Candidates {
+  var candidates = starting_candidates(seed, volume, calls), rounds = 0
   hidden = Layout.from_seed(seed)
-  for seen in random_trace(edit rng, hidden, volume, calls) { candidates.narrow(seen) }
   while advise(candidates, none) is :run(script) {
     before = candidates.count()
     for seen in run(hidden, volume, script) { candidates.narrow(seen) }
@@ -32,14 +37,14 @@ fn follow(seed: Int, volume: Mebibytes, calls: FewCalls) -> Candidates {
   }
 
   expect volume < 1024 or rounds <= most_rounds
-  expect candidates.shapes().has(Shape.of(hidden)) and candidates.limits.has(hidden.inline_limit)
+  expect_kept(candidates, hidden)
   candidates
 }
 
 test "with room, the suggestions leave one layout, from any trace" (
   seed: Int,
   volume: LargeVolume,
-  calls: FewCalls,
+  calls: EarlierCalls,
 ) {
   expect follow(seed, volume, calls).count() == 1
 }
@@ -47,13 +52,11 @@ test "with room, the suggestions leave one layout, from any trace" (
 test "on a small volume, each one helps, and only the mapping may stay open" (
   seed: Int,
   volume: SmallVolume,
-  calls: FewCalls,
+  calls: EarlierCalls,
 ) {
   left = follow(seed, volume, calls)
   expect left.count() == left.values(:mapping).size
 }
-
-type TightBudget = Int where 2 <= it <= 12
 
 fn would_narrow(candidates: Candidates, hidden: Layout, calls: [Call]) -> Bool {
   var left = copy candidates
@@ -65,14 +68,13 @@ fn would_narrow(candidates: Candidates, hidden: Layout, calls: [Call]) -> Bool {
 test "the suggestion is the first experiment that rules out a layout once it's cut" (
   seed: Int,
   is_small: Bool,
-  calls: FewCalls,
+  calls: EarlierCalls,
   budget: TightBudget,
 ) {
   set_time_limit(120s)
   hidden = Layout.from_seed(seed)
   volume = if is_small { 1 } else { 1024 }
-  var rng = random.new(seed), candidates = Candidates(volume)
-  for seen in random_trace(edit rng, hidden, volume, calls) { candidates.narrow(seen) }
+  var candidates = starting_candidates(seed, volume, calls)
   loop {
     advice = advise(candidates, budget)
     cuts = proposals(candidates).map(script => copy script.calls().first_items(budget))
@@ -98,12 +100,11 @@ test "the suggestion is the first experiment that rules out a layout once it's c
 test "with room, any budget finds the inline limit, 3 the block size and 10 the placement" (
   seed: Int,
   volume: LargeVolume,
-  calls: FewCalls,
+  calls: EarlierCalls,
   budget: TightBudget,
 ) {
-  var rng = random.new(seed), candidates = Candidates(volume)
+  var candidates = starting_candidates(seed, volume, calls)
   hidden = Layout.from_seed(seed)
-  for seen in random_trace(edit rng, hidden, volume, calls) { candidates.narrow(seen) }
   while advise(candidates, budget) is :run(script) {
     for seen in run(hidden, volume, script) { candidates.narrow(seen) }
   }
@@ -135,24 +136,18 @@ fn rounds_to_settle(candidates: Candidates, layouts: [Layout]) -> Int {
   most + 1
 }
 
-fn candidates_after(hidden: Layout, volume: Mebibytes, calls: [Call]) -> Candidates {
-  var candidates = Candidates(volume)
-  for seen in record(hidden, volume, calls) { candidates.narrow(seen) }
-  candidates
-}
-
 test "every block size, mapping and placement is settled, whichever is the real one" {
   set_time_limit(120s)
   volume = each(1024, 4096)
   hidden = Layout { ..Layout.from_seed(1), inline_limit: 496 }
-  candidates = candidates_after(hidden, volume, [:append('a', 496)])
+  candidates = candidates_after(volume, record(hidden, volume, [:append('a', 496)]))
   layouts = candidates.shapes().map(shape => shape.with_limit(496))
   expect layouts.size == 3200 and rounds_to_settle(candidates, layouts) <= most_rounds - 9
 }
 
 test "every inline limit is settled in 9 rounds, whichever is the real one" {
   hidden = Layout { block_size: 512, inline_limit: 0, mapping: :chain(8), placement: :best_fit }
-  candidates = candidates_after(hidden, 1024, Question.lands(512).experiment().calls())
+  candidates = candidates_after(1024, run(hidden, 1024, Question.lands(512).experiment()))
   layouts = candidates.limits.map(inline_limit => Layout { ..hidden, inline_limit })
   expect layouts.size == 497 and rounds_to_settle(candidates, layouts) == 9
 }

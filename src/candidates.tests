@@ -1,10 +1,9 @@
 // These tests ask the simulator which layouts fit.
 import random
 import ./calls { Call }
-import ./samples { fitting_calls, random_trace, record }
-
-type SmallVolume = Int where 1 <= it <= 3
-type FewCalls = Int where 0 <= it <= 8
+import ./samples {
+  FewCalls, TinyVolume, candidates_after, expect_kept, fitting_calls, random_trace, record,
+}
 
 // Tries every shape with each of `limits`, and every limit with the hidden shape, after each call.
 fn expect_as_simulated(
@@ -36,7 +35,7 @@ test "at first, every layout is a candidate, once" {
 
 test "the candidates are the layouts that give a true trace" (
   seed: Int,
-  volume: SmallVolume,
+  volume: TinyVolume,
   calls: FewCalls,
   other_limit: InlineLimit,
 ) {
@@ -79,9 +78,8 @@ test "a small file that a full volume refuses has left its record, and an empty 
   expect_as_simulated(hidden, 1, trace, [0, 59, 60, 61])
 }
 
-test "a long trace keeps the hidden layout" (seed: Int, volume: SmallVolume) {
-  var rng = random.new(seed), candidates = Candidates(volume)
+test "a long trace keeps the hidden layout" (seed: Int, volume: TinyVolume) {
+  var rng = random.new(seed)
   hidden = Layout.from_seed(seed)
-  for seen in random_trace(edit rng, hidden, volume, 60) { candidates.narrow(seen) }
-  expect candidates.shapes().has(Shape.of(hidden)) and candidates.limits.has(hidden.inline_limit)
+  expect_kept(candidates_after(volume, random_trace(edit rng, hidden, volume, 60)), hidden)
 }

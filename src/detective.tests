@@ -1,9 +1,7 @@
 import ./layout { Layout, Mapping, Mebibytes, Placement }
+import ./samples { ProbeBudget, SmallVolume }
 import ./setting { Setting, setting_of }
 import ./simulator/file_system { FileSystem }
-
-type Budget = Int where 0 <= it <= 120
-type SmallVolume = Int where 1 <= it <= 8
 
 fn conclusion_for(hidden: Layout, volume: Mebibytes, budget: Size?) -> Conclusion {
   with Volume = FileSystem(hidden, volume) { investigate(budget) }
@@ -34,7 +32,7 @@ test "the ends of each range are found" {
 test "however small the volume or the budget, the hidden settings stay open" (
   hidden: Layout,
   volume: SmallVolume,
-  budget: Budget?,
+  budget: ProbeBudget?,
 ) {
   conclusion = conclusion_for(hidden, volume, budget)
   for finding in conclusion.findings { expect finding.open.has(setting_of(hidden, finding.topic)) }
@@ -93,7 +91,7 @@ fn expect_rivals_open(finding: Finding, hidden: Layout, base: Layout, volume: Me
 test "every setting that gives the same traffic is kept open" (
   hidden: Layout,
   volume: SmallVolume,
-  budget: Budget,
+  budget: ProbeBudget,
 ) {
   set_time_limit(120s)
   for finding in conclusion_for(hidden, volume, budget).findings {
@@ -107,7 +105,7 @@ test "a rival is kept open even if it takes other settings to fit" (
   hidden: Layout,
   other: Layout,
   volume: SmallVolume,
-  budget: Budget,
+  budget: ProbeBudget,
 ) {
   set_time_limit(120s)
   for finding in conclusion_for(hidden, volume, budget).findings {
@@ -203,7 +201,7 @@ fn expect_refusals_heeded(hidden: Layout, volume: Mebibytes, budget: Size?) {
 test "once the volume has refused some files, no experiment asks for them or longer ones" (
   hidden: Layout,
   volume: SmallVolume,
-  budget: Budget?,
+  budget: ProbeBudget?,
 ) {
   expect_refusals_heeded(hidden, volume, budget)
 }

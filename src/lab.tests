@@ -1,4 +1,5 @@
 import ./layout { Layout }
+import ./samples { on_new_volume }
 import ./simulator/file_system { FileSystem }
 
 // There are few of these, so that experiments often begin alike.
@@ -13,18 +14,6 @@ table Move | call: Call {
 
 type Moves = List<Move> where it.size <= 4
 
-fn on_new_volume(layout: Layout, calls: [Call]) -> List<Observation> {
-  var seen = List<Observation>()
-  with Volume = FileSystem(layout, 1) {
-    for call in calls {
-      seen.push(Observation { call, outcome: Volume.perform(call) })
-      if seen[seen.size - 1].outcome.refusal is not none { break }
-    }
-  }
-
-  seen
-}
-
 test "an experiment sees what it would on a new volume, whatever ran before" (
   layout: Layout,
   experiments: List<Moves>,
@@ -33,7 +22,7 @@ test "an experiment sees what it would on a new volume, whatever ran before" (
   for moves in experiments {
     var calls: List<Call> = [:format]
     calls += moves.map(move => move.call)
-    expect lab.run(calls) == on_new_volume(layout, calls)
+    expect lab.run(calls) == on_new_volume(layout, 1, calls)
   }
 }
 

@@ -2,8 +2,7 @@ import random
 import ./calls { Call, Outcome, Refusal }
 import ./explanation { Explanation }
 import ./layout { Layout }
-import ./replica/replica { Shape }
-import ./samples { random_trace }
+import ./samples { FewCalls, expect_kept, random_trace }
 import ./traffic { Direction, Traffic }
 
 type Sector = Int where 0 <= it <= 40
@@ -89,8 +88,6 @@ test "a trace begins with format, and has another after a refused call" {
   }
 }
 
-type FewCalls = Int where 0 <= it <= 8
-
 // The first lines of a true trace are a true trace, so they keep the real setting.
 test "a true trace that's cut at any byte is refused, or reads as its first lines" (
   seed: Int,
@@ -112,6 +109,5 @@ test "a true trace that's cut at any byte is refused, or reads as its first line
     expect recording.lines.map(line => line.seen) == trace[..recording.lines.size]
   }
 
-  candidates = Explanation(Recording.parse(text), 1).candidates
-  expect candidates.shapes().has(Shape.of(hidden)) and candidates.limits.has(hidden.inline_limit)
+  expect_kept(Explanation(Recording.parse(text), 1).candidates, hidden)
 }

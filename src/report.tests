@@ -1,11 +1,9 @@
 import ./calls { Call, Observation, Volume }
 import ./detective { investigate }
 import ./layout { Layout, Mebibytes, Placement }
+import ./samples { ProbeBudget, SmallVolume, on_new_volume }
 import ./script { Script }
 import ./simulator/file_system { FileSystem }
-
-type Budget = Int where 0 <= it <= 120
-type SmallVolume = Int where 1 <= it <= 8
 
 // Writes out an item such as extents:2..4 as extents:2, extents:3 and extents:4.
 fn expand(item: Str) -> List<Text> {
@@ -28,7 +26,7 @@ fn as_option(setting: Setting) -> Text {
 test "the report lists just the open settings, and says why there are several" (
   hidden: Layout,
   volume: SmallVolume,
-  budget: Budget?,
+  budget: ProbeBudget?,
 ) with Volume = FileSystem(hidden, volume) {
   conclusion = investigate(budget)
   text = report(conclusion)
@@ -79,18 +77,6 @@ fn read_experiments(text: Str) -> List<PrintedExperiment> {
       saw: lines[2..].map(line => after(line, "  saw:   ")),
     }
   })
-}
-
-fn on_new_volume(hidden: Layout, volume: Mebibytes, calls: [Call]) -> List<Observation> {
-  var seen = List<Observation>()
-  with Volume = FileSystem(hidden, volume) {
-    for call in calls {
-      seen.push(Observation { call, outcome: Volume.perform(call) })
-      if seen[seen.size - 1].outcome.refusal is not none { break }
-    }
-  }
-
-  seen
 }
 
 table true_landing(placement: Placement) -> Str {
@@ -161,7 +147,7 @@ fn expect_true_experiments(hidden: Layout, volume: Mebibytes, budget: Size?) {
 test "what the report says of each experiment is true" (
   hidden: Layout,
   volume: SmallVolume,
-  budget: Budget?,
+  budget: ProbeBudget?,
 ) {
   expect_true_experiments(hidden, volume, budget)
 }
@@ -207,7 +193,7 @@ fn read_findings(text: Str) -> List<PrintedFinding> {
 test "each headline cites its finding's experiments, which are printed in full" (
   hidden: Layout,
   volume: SmallVolume,
-  budget: Budget?,
+  budget: ProbeBudget?,
 ) with Volume = FileSystem(hidden, volume) {
   conclusion = investigate(budget)
   text = report(conclusion)
@@ -229,7 +215,7 @@ fn counted(count: Int, noun: Str) -> Text {
 test "the totals are those of the calls that reached the volume" (
   hidden: Layout,
   volume: SmallVolume,
-  budget: Budget?,
+  budget: ProbeBudget?,
 ) with Volume = FileSystem(hidden, volume) {
   text = report(investigate(budget))
   sectors = Volume.perform.calls.sum(call => {
@@ -335,7 +321,7 @@ fn expect_true_reasons(hidden: Layout, volume: Mebibytes, budget: Size?) {
 test "an open finding is blamed on what really kept it open" (
   hidden: Layout,
   volume: SmallVolume,
-  budget: Budget?,
+  budget: ProbeBudget?,
 ) {
   expect_true_reasons(hidden, volume, budget)
 }

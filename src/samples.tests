@@ -1,8 +1,17 @@
-// Generated calls and traces, for the tests that compare predictions with the simulator.
+// What the tests share: ranges to draw from, generated calls, and runs on the simulator.
 import random { Rng }
 import ./calls { Call, FileName, Observation, Volume }
+import ./candidates { Candidates }
 import ./layout { BlockSize, Layout, Mebibytes, max_inline_limit }
+import ./replica/replica { Shape }
 import ./simulator/file_system { FileSystem }
+
+// Generated calls soon fill a tiny volume, and a small one refuses the longer experiments.
+pub type TinyVolume = Int where 1 <= it <= 3
+pub type SmallVolume = Int where 1 <= it <= 8
+
+pub type FewCalls = Int where 0 <= it <= 8
+pub type ProbeBudget = Int where 0 <= it <= 120
 
 const names: List<FileName> = ['a', 'b', 'c', 'z']
 
@@ -25,6 +34,19 @@ pub fn random_call(edit rng: Rng, block_size: BlockSize) -> Call {
     1 | 2 => :read(name, random_size(edit rng, block_size), size)
     else => :append(name, size)
   }
+}
+
+// Makes just these calls on the simulator, as far as the first that's refused.
+pub fn on_new_volume(hidden: Layout, volume: Mebibytes, calls: [Call]) -> List<Observation> {
+  var seen = List<Observation>()
+  with Volume = FileSystem(hidden, volume) {
+    for call in calls {
+      seen.push(Observation { call, outcome: Volume.perform(call) })
+      if seen[seen.size - 1].outcome.refusal is not none { break }
+    }
+  }
+
+  seen
 }
 
 // Makes the calls on the simulator after a `format`, with another `format` after each refusal.
@@ -59,4 +81,14 @@ pub fn fitting_calls(layout: Layout, volume: Mebibytes, trace: [Observation]) ->
   with Volume = FileSystem(layout, volume) {
     trace.find_where(seen => Volume.perform(seen.call) != seen.outcome) else trace.size
   }
+}
+
+pub fn candidates_after(volume: Mebibytes, trace: [Observation]) -> Candidates {
+  var candidates = Candidates(volume)
+  for seen in trace { candidates.narrow(seen) }
+  candidates
+}
+
+pub fn expect_kept(candidates: Candidates, hidden: Layout) {
+  expect candidates.shapes().has(Shape.of(hidden)) and candidates.limits.has(hidden.inline_limit)
 }

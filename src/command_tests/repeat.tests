@@ -5,8 +5,7 @@ import /src/explanation { Explanation }
 import /src/layout { BlockSize, Layout }
 import /src/main { ext2, with_tool }
 import /src/recording { Recording }
-import /src/replica/replica { Shape }
-import /src/samples { fitting_calls, random_call }
+import /src/samples { expect_kept, fitting_calls, random_call }
 import /src/script { Script, Step }
 
 const next_fit = "--block-size 4096 --inline-limit 60 --mapping extents:4 --placement next-fit"
@@ -113,9 +112,7 @@ test "runs of repeat, joined in any order, are a true trace of their system" (
       recording = Recording.parse(outputs.join(""))
       trace = recording.lines.map(line => line.seen)
       expect fitting_calls(hidden, 1, trace) == trace.size
-
-      left = Explanation(recording, 1).candidates
-      expect left.shapes().has(Shape.of(hidden)) and left.limits.has(hidden.inline_limit)
+      expect_kept(Explanation(recording, 1).candidates, hidden)
     }
   })
 }

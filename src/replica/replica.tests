@@ -2,7 +2,7 @@ import random
 import /src/calls { Observation, Volume }
 import /src/script { Script }
 import /src/simulator/file_system { FileSystem }
-import /src/samples { random_call }
+import /src/samples { TinyVolume, random_call }
 
 // Makes each call on both, with a `format` after any that's refused, and returns the refusals.
 fn compare(layout: Layout, volume: Mebibytes, calls: [Call]) -> List<Refusal> {
@@ -34,17 +34,15 @@ fn refusals_of(
   compare(layout, volume, script.calls())
 }
 
-type SmallVolume = Int where 1 <= it <= 3
-
 test "a replica gives the simulator's outcome for any call" (
   layout: Layout,
-  volume: SmallVolume,
+  volume: TinyVolume,
   calls: List<Call>,
 ) {
   _ = compare(layout, volume, calls)
 }
 
-test "it does so as a volume ages and fills" (seed: Int, volume: SmallVolume) {
+test "it does so as a volume ages and fills" (seed: Int, volume: TinyVolume) {
   var rng = random.new(seed)
   layout = Layout.from_seed(seed)
   _ = compare(layout, volume, List.filled_by(150, _ => random_call(edit rng, layout.block_size)))
