@@ -24,7 +24,7 @@ expect_exact --block-size 65536 --mapping pointers:32:8 --volume 515
 # Runs what suggest prints until it prints nothing, and compares the findings in the same way.
 for seed in $(seq 1 20); do
   : > trace
-  for _ in $(seq 1 40); do
+  for _ in $(seq 1 19); do
     calls=$("$PROGRAM" suggest < trace)
     [ -n "$calls" ] || break
     "$PROGRAM" repeat --seed "$seed" "$calls" >> trace

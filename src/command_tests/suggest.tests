@@ -70,14 +70,14 @@ const small_blocks = """
 // Runs each suggestion by `repeat`, and returns the trace and what the last `suggest` did.
 fn follow_suggestions(system: Str, volume: Int) -> (Text, CommandResult) {
   var trace = ""
-  for _ in 0..=40 {
+  for _ in 0..=19 {
     result = run_command("suggest --volume {volume}", trace)
     [calls] = result.stdout.lines() else return (trace, result)
     expect calls.starts_with("format; ") and result.exit_code == 0 and result.stderr == ""
     trace.add(run_command("repeat {system} --volume {volume} '{calls}'").stdout)
   }
 
-  panic("40 rounds weren't enough")
+  panic("19 rounds weren't enough")
 }
 
 test "following the suggestions settles a system like ext2" with scenarios {
