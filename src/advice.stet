@@ -3,12 +3,11 @@
 // With enough room and no budget, each proposal settles its question or halves it, so no trace
 // needs more than 19 rounds: 1 for the block size, 9 for the inline limit, 1 for the scheme and its
 // width, 6 for direct pointers, 1 for extents and 1 for the placement.
-import ./calls { Call, Outcome }
+import ./calls { Call }
 import ./candidates { Candidates }
-import ./layout { BlockSize, Layout, Mebibytes, sector_bytes }
+import ./layout { BlockSize, Layout, sector_bytes }
 import ./question { Question, Sample }
-import ./replica/records { Records }
-import ./replica/replica { Replica, Shape }
+import ./replica/group { predict }
 import ./script { Script, call_count }
 import ./setting { Setting }
 
@@ -49,8 +48,8 @@ pub fn advise(candidates: Candidates, budget: Budget?) -> Advice uses nothing {
     if result is :run(script) {
       any rival: Layout {
         candidates.has(rival)
-          and outcomes(rival, candidates.volume, script.calls())
-            != outcomes(real, candidates.volume, script.calls())
+          and predict(rival, candidates.volume, script.calls())
+            != predict(real, candidates.volume, script.calls())
       }
     }
   }
@@ -140,7 +139,7 @@ fn divides(candidates: Candidates, calls: [Call]) -> Bool {
     any one: Layout, other: Layout {
       candidates.has(one)
         and candidates.has(other)
-        and outcomes(one, candidates.volume, calls) != outcomes(other, candidates.volume, calls)
+        and predict(one, candidates.volume, calls) != predict(other, candidates.volume, calls)
     }
   }
 
@@ -149,19 +148,6 @@ fn divides(candidates: Candidates, calls: [Call]) -> Bool {
     (shapes.first(), candidates.limits.first(), candidates.limits.last()) else return false
 
   volume = candidates.volume
-  expected = outcomes(shape.with_limit(highest), volume, calls)
-  shapes.any(rival => outcomes(rival.with_limit(lowest), volume, calls) != expected)
-}
-
-// Stops at the first call that's refused, as `repeat` does.
-fn outcomes(layout: Layout, volume: Mebibytes, calls: [Call]) -> List<Outcome> {
-  var replica = Replica(Shape.of(layout), volume), records = Records()
-  var predicted = List<Outcome>()
-  for call in calls {
-    outcome = replica.predict(edit records, call, layout.inline_limit)
-    predicted.push(outcome)
-    if outcome.refusal is not none { break }
-  }
-
-  predicted
+  expected = predict(shape.with_limit(highest), volume, calls)
+  shapes.any(rival => predict(rival.with_limit(lowest), volume, calls) != expected)
 }

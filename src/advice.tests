@@ -1,7 +1,7 @@
 // These tests run the suggestions on the simulator.
 import random
 import ./calls { Observation }
-import ./layout { Mapping }
+import ./layout { Mebibytes }
 import ./samples { SmallVolume, candidates_after, expect_kept, on_new_volume, random_trace, record }
 
 const most_rounds = 19

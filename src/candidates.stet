@@ -2,27 +2,26 @@
 //
 // An inline limit only decides whether a file stays in its record, and an append's traffic shows
 // that whatever the other settings are. So the layouts that fit are every pairing of some shapes
-// with some limits, and those limits all lead to the same state. One replica stands for them all,
-// and every replica has the same records.
+// with some limits, and those limits all lead to the same state. So one replica for each shape is
+// enough, and the lowest limit stands for them all.
 import ./calls { Observation }
 import ./layout {
   BlockSize, InlineLimit, Layout, Mapping, Mebibytes, Placement, block_sizes, max_inline_limit,
 }
-import ./replica/records { Records }
-import ./replica/replica { Replica, Shape }
+import ./replica/group { ReplicaGroup }
+import ./replica/replica { Shape }
 import ./setting { Setting, Topic, setting_of }
 
 pub type Candidates {
   pub readonly volume: Mebibytes,
   pub readonly limits: List<InlineLimit>,
-  records: Records,
-  replicas: List<Replica>,
+  group: ReplicaGroup,
 }
-  claim @limits.is_empty() == @replicas.is_empty()
+  claim @limits.is_empty() == @group.replicas.is_empty()
 
 pub spec fn Candidates.has(self, layout: Layout) -> Bool {
   @limits.has(layout.inline_limit)
-    and any replica in @replicas { replica.shape == Shape.of(layout) }
+    and any replica in @group.replicas { replica.shape == Shape.of(layout) }
 }
 
 pub fn Candidates.new(volume: Mebibytes) -> Candidates {
@@ -30,12 +29,11 @@ pub fn Candidates.new(volume: Mebibytes) -> Candidates {
   claim every layout: Layout { result.has(layout) }
 
   shapes = all_shapes()
-  replicas = shapes.map(shape => Replica(shape, volume))
   prove every layout: Layout { shapes.has(Shape.of(layout)) }
   prove shapes.has(Shape { block_size: 512, mapping: :chain(4), placement: :first_fit })
   limits = List.filled_by(max_inline_limit + 1, limit => InlineLimit(limit))
   prove every limit: InlineLimit { limits[limit] == limit }
-  Candidates { volume, limits, records: Records(), replicas }
+  Candidates { volume, limits, group: ReplicaGroup(shapes, volume) }
 }
 
 fn all_shapes() -> List<Shape> {
@@ -73,32 +71,20 @@ pub fn Candidates.narrow(edit self, seen: Observation) {
     if @has(layout) { (old self).has(layout) }
   }
 
-  (least, greatest) = @records.limits_allowed(seen)
+  (least, greatest) = @group.records.limits_allowed(seen)
   @limits.retain(limit => least <= limit <= greatest)
-
-  var kept = 0
   if @limits.first() is some(limit) {
-    match @records.begin(seen.call, limit) {
-      :done(outcome) => if outcome == seen.outcome { kept = @replicas.size }
-      :needs(work) => for at in 0..@replicas.size {
-        invariant every replica in @replicas {
-          any was in old @replicas { was.shape == replica.shape }
-        }
-
-        if @replicas[at].finish(work) != seen.outcome { continue }
-        @replicas.swap(kept, at)
-        kept += 1
-      }
-    }
+    @group.perform(seen.call, limit, outcome => outcome == seen.outcome)
+  } else {
+    @group.clear()
   }
 
-  @replicas.truncate(kept)
-  if kept == 0 { @limits.clear() }
+  if @group.replicas.is_empty() { @limits.clear() }
 }
 
-pub fn Candidates.shapes(self) -> List<Shape> { @replicas.map(replica => replica.shape) }
+pub fn Candidates.shapes(self) -> List<Shape> { @group.replicas.map(replica => replica.shape) }
 
-pub fn Candidates.count(self) -> Int { @limits.size * @replicas.size }
+pub fn Candidates.count(self) -> Int { @limits.size * @group.replicas.size }
 
 // The topic's values that some candidate has, in the order that a report lists them.
 pub fn Candidates.values(self, topic: Topic) -> List<Setting> {
@@ -127,15 +113,15 @@ fn Candidates.includes(self, setting: Setting) -> Bool {
     }
   }
 
-  prove every replica in @replicas {
+  prove every replica in @group.replicas {
     every limit in @limits { @has(replica.shape.with_limit(limit)) }
   }
 
-  prove every replica in @replicas { @has(replica.shape.with_limit(@limits[0])) }
+  prove every replica in @group.replicas { @has(replica.shape.with_limit(@limits[0])) }
   match setting {
-    :block_size(size) => @replicas.any(replica => replica.shape.block_size == size)
+    :block_size(size) => @group.replicas.any(replica => replica.shape.block_size == size)
     :inline_limit(limit) => @limits.has(limit)
-    :mapping(mapping) => @replicas.any(replica => replica.shape.mapping == mapping)
-    :placement(placement) => @replicas.any(replica => replica.shape.placement == placement)
+    :mapping(mapping) => @group.replicas.any(replica => replica.shape.mapping == mapping)
+    :placement(placement) => @group.replicas.any(replica => replica.shape.placement == placement)
   }
 }

@@ -23,7 +23,7 @@ pub fn Records.new() -> Records { Records {} }
 
 // Makes the call's change to the records. That isn't undone if its work on blocks is then refused,
 // so only `format` may follow.
-pub fn Records.begin(edit self, call: Call, inline_limit: InlineLimit) -> Plan {
+internal fn Records.begin(edit self, call: Call, inline_limit: InlineLimit) -> Plan {
   match call {
     :format => {
       was = replace(edit self, Records())

@@ -1,13 +1,13 @@
-// Predicts the exact outcome of each call, for a layout that might be the hidden one.
+// Predicts exactly what a call does with the blocks, for a shape that might be the hidden one.
 //
-// This follows the simulator's rules, and its tests compare the two. The simulator itself is
+// This follows the simulator's rules, and group.tests compares the two. The simulator itself is
 // sealed, and is too slow to run for thousands of layouts, since it stores every pointer.
-import /src/calls { Call, FileName, Outcome, Refusal }
+import /src/calls { FileName, Outcome, Refusal }
 import /src/layout { BlockSize, InlineLimit, Layout, Mapping, Mebibytes, Placement, sector_bytes }
 import /src/traffic { Direction, Traffic }
 import ./file_map { Blocks, FileMap, table_sector }
 import ./free_list { FreeList }
-import ./records { BlockWork, Records, record_sector }
+import ./records { BlockWork, record_sector }
 
 // A layout without its inline limit.
 pub data Shape { block_size: BlockSize, mapping: Mapping, placement: Placement }
@@ -20,7 +20,7 @@ pub fn Shape.of(layout: Layout) -> Shape {
   Shape { block_size: layout.block_size, mapping: layout.mapping, placement: layout.placement }
 }
 
-// The blocks of a volume. Its records are kept apart, so that replicas can share them.
+// The blocks of a volume. Its records are kept by its group.
 pub type Replica {
   pub readonly shape: Shape,
   volume: Mebibytes,
@@ -38,23 +38,8 @@ pub fn Replica.new(shape: Shape, volume: Mebibytes) -> Replica {
   Replica { shape, volume, blocks: Blocks { size, first_sector: reserved / sector_bytes, free } }
 }
 
-// A refused call isn't undone, so only `format` may follow it.
-pub fn Replica.predict(
-  edit self,
-  edit records: Records,
-  call: Call,
-  inline_limit: InlineLimit,
-) -> Outcome {
-  claim @shape == old @shape
-
-  match records.begin(call, inline_limit) {
-    :done(outcome) => outcome
-    :needs(work) => @finish(work)
-  }
-}
-
 // Does the rest of a call that the records have begun, and returns the outcome of all of it.
-pub fn Replica.finish(edit self, work: BlockWork) -> Outcome {
+internal fn Replica.finish(edit self, work: BlockWork) -> Outcome {
   claim @shape == old @shape
 
   @blocks.touched.clear()

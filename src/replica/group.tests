@@ -1,26 +1,19 @@
 import random
-import /src/calls { Observation, Volume }
+import /src/calls { Observation, Refusal }
+import /src/layout { BlockSize, Mapping }
+import /src/samples { TinyVolume, random_call, record }
 import /src/script { Script }
-import /src/simulator/file_system { FileSystem }
-import /src/samples { TinyVolume, random_call }
 
 // Makes each call on both, with a `format` after any that's refused, and returns the refusals.
 fn compare(layout: Layout, volume: Mebibytes, calls: [Call]) -> List<Refusal> {
-  inline_limit = layout.inline_limit
-  var replica = Replica(Shape.of(layout), volume), records = Records()
-  var refusals = List<Refusal>()
-  with Volume = FileSystem(layout, volume) {
-    for call in calls {
-      predicted = Observation { call, outcome: replica.predict(edit records, call, inline_limit) }
-      expect "{predicted}" == "{Observation { call, outcome: Volume.perform(call) }}"
-      if predicted.outcome.refusal is some(refusal) {
-        refusals.push(refusal)
-        expect replica.predict(edit records, :format, inline_limit) == Volume.perform(:format)
-      }
-    }
+  trace = record(layout, volume, calls + [:format])
+  predicted = predict(layout, volume, trace.map(seen => seen.call))
+  expect predicted.size == trace.size
+  for at, seen in trace {
+    expect "{Observation { call: seen.call, outcome: predicted[at] }}" == "{seen}"
   }
 
-  refusals
+  trace.filter_map(seen => seen.outcome.refusal)
 }
 
 fn refusals_of(
@@ -84,4 +77,9 @@ test "it does so through the third level of pointers, until the file is too larg
     """
 
   expect refusals_of(512, :pointers(3, 8), 256, text) == [:file_too_large]
+}
+
+test "a prediction ends with a refused call, unless format follows" (layout: Layout) {
+  outcomes = predict(layout, 1, [:remove('a'), :format, :remove('a'), :append('a', 1), :format])
+  expect outcomes.map(outcome => outcome.refusal is not none) == [true, false, true]
 }
