@@ -48,12 +48,17 @@ pub fn FileMap.new(mapping: Mapping) -> FileMap { FileMap { mapping } }
 pub fn FileMap.add(edit self, edit blocks: Blocks, span: Span) {
   last = @pieces.last()?.span.end
   match @mapping {
-    :pointers(direct, width) =>
-      @visit_pointers(edit blocks, direct, width, @block_count, @block_count + span.size(), true)
+    :pointers(direct, width) => {
+      to = @block_count + span.size()
+      @visit_pointers(edit blocks, direct, width, @block_count, to, is_changed: true)
+    }
     :extents(in_record) => @add_extent(edit blocks, in_record, is_joined: last == span.start)
     :chain(width) => {
-      if last is some(end) { visit_table(edit blocks, width, end - 1, end, true) }
-      visit_table(edit blocks, width, span.start, span.end - 1, true)
+      if last is some(end) {
+        visit_table(edit blocks, width, end - 1, end, is_changed: true)
+      }
+
+      visit_table(edit blocks, width, span.start, span.end - 1, is_changed: true)
     }
   }
 
@@ -81,11 +86,12 @@ pub fn FileMap.pieces_from(self, index: Int) -> [Piece] {
 // Reads what leads to the file's blocks `from..to`. Only pointers can skip the ones before.
 pub fn FileMap.look_up(edit self, edit blocks: Blocks, from: Int, to: Int) {
   match @mapping {
-    :pointers(direct, width) => @visit_pointers(edit blocks, direct, width, from, to, false)
+    :pointers(direct, width) =>
+      @visit_pointers(edit blocks, direct, width, from, to, is_changed: false)
     :extents(in_record) => {
       for at, piece in @pieces {
         if piece.index >= to { break }
-        @visit_extent(edit blocks, at - in_record, false)
+        @visit_extent(edit blocks, at - in_record, is_changed: false)
       }
     }
     :chain(width) => {
@@ -94,7 +100,8 @@ pub fn FileMap.look_up(edit self, edit blocks: Blocks, from: Int, to: Int) {
       for piece in @pieces {
         if left <= 0 { break }
         span = piece.span
-        visit_table(edit blocks, width, span.start, min(span.start + left, span.end), false)
+        end = min(span.start + left, span.end)
+        visit_table(edit blocks, width, span.start, end, is_changed: false)
         left -= span.size()
       }
     }
@@ -156,7 +163,7 @@ fn FileMap.descend(edit self, edit blocks: Blocks, width: Width, index: Int) -> 
     (nth, within) = (rest / reach, rest % reach)
     is_new = nth == level.size
     if is_new { level.push(blocks.free.allocate(1).start) }
-    if parent is some(above) { blocks.touch(above, is_new) }
+    if parent is some(above) { blocks.touch(above, is_changed: is_new) }
 
     reach /= fan_out
     sector = blocks.sector(level[nth], within / reach * width)
@@ -170,18 +177,24 @@ fn FileMap.descend(edit self, edit blocks: Blocks, width: Width, index: Int) -> 
 // Lengthens the last extent if the new blocks join it, and otherwise adds one.
 fn FileMap.add_extent(edit self, edit blocks: Blocks, in_record: ExtentCount, is_joined: Bool) {
   // The last extent is reached by the links, each of which begins an overflow block.
-  for at in 1..@levels[0].size { blocks.touch(blocks.sector(@levels[0][at - 1], 0), false) }
+  for at in 1..@levels[0].size {
+    blocks.touch(blocks.sector(@levels[0][at - 1], 0), is_changed: false)
+  }
+
   spilled = @pieces.size - in_record
-  @visit_extent(edit blocks, spilled - 1, is_joined)
+  @visit_extent(edit blocks, spilled - 1, is_changed: is_joined)
   if is_joined { return }
 
   if spilled == @levels[0].size * extents_in_block(blocks.size) {
     overflow = blocks.free.allocate(1).start
-    if @levels[0].last() is some(linking) { blocks.touch(blocks.sector(linking, 0), true) }
+    if @levels[0].last() is some(linking) {
+      blocks.touch(blocks.sector(linking, 0), is_changed: true)
+    }
+
     @levels[0].push(overflow)
   }
 
-  @visit_extent(edit blocks, spilled, true)
+  @visit_extent(edit blocks, spilled, is_changed: true)
 }
 
 // `slot` counts from the first extent that's outside the record, so it's negative for one inside.

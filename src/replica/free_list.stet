@@ -1,5 +1,6 @@
-// Predicts where a placement policy puts new blocks. A trace leaves few holes, and is tried on
-// thousands of layouts, so a plain list is quicker here than the simulator's trees.
+// Predicts where a placement policy puts new blocks. A trace is tried on thousands of layouts, and
+// for the few holes that most traces leave, a plain list is quicker than the simulator's trees.
+// It's slower with very many holes, since taking or freeing blocks may go through them all.
 import /src/calls { Refusal }
 import /src/layout { Placement }
 
