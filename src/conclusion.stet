@@ -58,8 +58,6 @@ pub proof fn the_layout_is_kept(conclusion: Conclusion, hidden: Layout) {
   }
 }
 
-pub fn Conclusion.block_size(self) -> BlockSize? { exact_block_size(@findings) }
-
-fn exact_block_size(findings: [Finding]) -> BlockSize? {
-  if findings[Int(Topic.block_size)].exact() is some(:block_size(size)) { size } else { none }
+pub fn Conclusion.block_size(self) -> BlockSize? {
+  exact_block_size(@findings[Int(Topic.block_size)].open)
 }

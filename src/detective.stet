@@ -7,7 +7,7 @@ import ./lab { Lab }
 import ./layout { BlockSize, Layout, block_sizes, max_block_size, max_in_record, max_inline_limit }
 import ./question { Answer, Question, Sample }
 import ./search { find_change }
-import ./setting { Topic, setting_of }
+import ./setting { Topic, exact_block_size, setting_of }
 import ./transcript { is_backed_by, transcript_of }
 
 // Doubling the file's size from here takes fewer experiments than starting from one byte.
@@ -52,7 +52,7 @@ pub fn investigate(budget: Size?) -> Conclusion uses Volume {
   detective.find_inline_limit()
 
   // The other experiments are measured in blocks.
-  if exact_block_size(detective.findings) is some(block_size) {
+  if detective.block_size() is some(block_size) {
     detective.find_mapping(block_size)
     _ = detective.ask(:lands(block_size))
   }
@@ -63,10 +63,12 @@ pub fn investigate(budget: Size?) -> Conclusion uses Volume {
 
 fn Detective.finding(self, topic: Topic) -> read Finding { @findings[Int(topic)] }
 
+fn Detective.block_size(self) -> BlockSize? { exact_block_size(@finding(:block_size).open) }
+
 // Runs the question's experiment, unless its outcome is already known. Returns none if the budget
 // or the volume is too small for it.
 fn Detective.ask(edit self, question: Question) -> Answer? {
-  require question.unit() is none or question.unit() == exact_block_size(@findings)
+  require question.unit() is none or question.unit() == @block_size()
 
   topic = question.topic()
   if @finding(topic).foregone_answer(question) is some(answer) { return answer }

@@ -3,7 +3,7 @@ import ./calls { Call, Observation }
 import ./candidates { Candidates }
 import ./layout { BlockSize, Mebibytes }
 import ./recording { Line, Recording }
-import ./setting { Setting, Topic }
+import ./setting { Setting, Topic, exact_block_size }
 
 // A setting's values that still fit, and the numbers of the experiments that shortened that list.
 pub data Shortlist { topic: Topic, open: List<Setting>, cited: List<Int> }
@@ -96,5 +96,5 @@ fn excerpt_of(clues: [Clue]) -> Excerpt {
 }
 
 pub fn Explanation.block_size(self) -> BlockSize? {
-  if @shortlists[Int(Topic.block_size)].open is [:block_size(size)] { size } else { none }
+  exact_block_size(@shortlists[Int(Topic.block_size)].open)
 }

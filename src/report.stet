@@ -33,7 +33,7 @@ pub fn trace_report(explanation: Explanation) -> Text uses nothing {
   block_size = explanation.block_size()
   for shortlist in explanation.shortlists {
     text.add("{headline(shortlist.topic, shortlist.open, shortlist.cited)}\n")
-    if shortlist.open is [only] and (only is not :mapping(_) or block_size is not none) {
+    if shortlist.open is [only] {
       for remark in meaning(only, block_size) { text.add("  {remark}\n") }
     }
   }
@@ -83,14 +83,14 @@ fn remarks(finding: Finding, conclusion: Conclusion) -> List<Text> {
   reasons
 }
 
+// A mapping's sentences may count in bytes, so it has none until the block size is exact too.
 fn meaning(setting: Setting, block_size: BlockSize?) -> List<Text> {
   match setting {
     :block_size(size) => ["Files are given space {size} bytes at a time."]
     :inline_limit(limit) => [
       "A file leaves its record at {(limit + 1).with_noun("byte", "bytes")}.",
     ]
-    :mapping(mapping) =>
-      mapping_meaning(mapping, block_size else panic("a mapping was found without a block size"))
+    :mapping(mapping) => mapping_meaning(mapping, block_size else return [])
     :placement(:first_fit) => ["New blocks go in the first hole that's large enough."]
     :placement(:next_fit) => ["New blocks go after the latest ones, passing over earlier holes."]
     :placement(:best_fit) => ["New blocks go in the smallest hole that's large enough."]

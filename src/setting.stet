@@ -37,6 +37,11 @@ pub fn setting_of(layout: Layout, topic: Topic) -> Setting {
   }
 }
 
+// Returns the block size, if it's the only one that's open.
+pub fn exact_block_size(open: [Setting]) -> BlockSize? {
+  if open is [:block_size(size)] { size } else { none }
+}
+
 // The topic's settings, in the order that a report lists them.
 pub fn Topic.settings(self) -> List<Setting> {
   claim every setting: Setting { result.has(setting) == (setting.topic() == self) }
