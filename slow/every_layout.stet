@@ -1,11 +1,11 @@
 // Probes every layout of the family on the default volume, and checks that each setting is found
-// exactly, in few calls. It takes minutes, so the gate leaves it out.
+// exactly, in few calls. It takes about a minute on four cores, so the gate leaves it out.
 //
 //   stet build slow/every_layout.stet -o tmp/every_layout && tmp/every_layout
 import cores
 import /src/calls { Volume }
 import /src/detective { investigate }
-import /src/layout { Layout, Mapping, Placement, block_sizes, max_inline_limit }
+import /src/layout { Layout, Mapping, Placement, all_mappings, block_sizes, max_inline_limit }
 import /src/setting { Topic, setting_of }
 import /src/simulator/file_system { FileSystem }
 
@@ -30,11 +30,7 @@ fn probe_each_layout(mapping: Mapping) -> Tally {
 }
 
 fn main() -> u8 {
-  mappings = Topic.mapping.settings().map(setting => {
-    :mapping(mapping) = setting else panic("that's not a mapping")
-    mapping
-  })
-
+  mappings = all_mappings()
   var is_good = true
   for at, tally in cores.map(mappings, mapping => probe_each_layout(mapping)) {
     Console.print("{mappings[at]}: {tally}")

@@ -6,7 +6,7 @@
 // enough, and the lowest limit stands for them all.
 import ./calls { Observation }
 import ./layout {
-  BlockSize, InlineLimit, Layout, Mapping, Mebibytes, Placement, block_sizes, max_inline_limit,
+  BlockSize, InlineLimit, Layout, Mebibytes, Placement, all_mappings, block_sizes, max_inline_limit,
 }
 import ./replica/group { ReplicaGroup }
 import ./replica/replica { Shape }
@@ -39,14 +39,7 @@ pub fn Candidates.new(volume: Mebibytes) -> Candidates {
 fn all_shapes() -> List<Shape> {
   claim every shape: Shape { result.has(shape) }
 
-  mappings = Topic.mapping.settings().filter_map(setting => {
-    if setting is :mapping(mapping) { mapping } else { none }
-  })
-
-  prove every mapping: Mapping {
-    Topic.mapping.settings().has(:mapping(mapping)) and mappings.has(mapping)
-  }
-
+  mappings = all_mappings()
   var shapes = List<Shape>()
   for sizes_done, block_size in block_sizes {
     for done, mapping in mappings {

@@ -1,4 +1,4 @@
-import ./layout { Layout, Mapping, Mebibytes, Placement }
+import ./layout { Layout, Mapping, Mebibytes, Placement, all_mappings }
 import ./samples { ProbeBudget, SmallVolume }
 import ./setting { Setting, setting_of }
 import ./simulator/file_system { FileSystem }
@@ -142,8 +142,7 @@ test "wherever the budget runs out, the rivals of each setting are kept open" {
 // its values alongside.
 fn sweep() -> List<Layout> {
   var layouts = List<Layout>()
-  for setting in Topic.mapping.settings() {
-    :mapping(mapping) = setting else panic("that's not a mapping")
+  for mapping in all_mappings() {
     for block_size in block_sizes {
       for placement in Placement.all {
         inline_limit = layouts.size % (max_inline_limit + 1)

@@ -52,6 +52,21 @@ pub type Mebibytes = Int where 1 <= it <= 4096
 pub const block_sizes: List<BlockSize> = [512, 1024, 2048, 4096, 8192, 16_384, 32_768, 65_536]
 pub const widths: List<Width> = [4, 8]
 
+// In the order that a report lists them.
+pub fn all_mappings() -> List<Mapping> {
+  claim every mapping: Mapping { result.has(mapping) }
+
+  narrow = List.filled_by(max_in_record + 1, direct => Mapping.pointers(direct, 4))
+  wide = List.filled_by(max_in_record + 1, direct => Mapping.pointers(direct, 8))
+  extents = List.filled_by(max_in_record, at => Mapping.extents(at + 1))
+  prove every direct: PointerCount {
+    narrow[direct] == :pointers(direct, 4) and wide[direct] == :pointers(direct, 8)
+  }
+
+  prove every in_record: ExtentCount { extents[in_record - 1] == :extents(in_record) }
+  narrow + wide + extents + [:chain(4), :chain(8)]
+}
+
 // Each scheme is as likely as the others, however many variations it has.
 pub fn Layout.from_seed(seed: Int) -> Layout {
   var rng = random.new(seed)

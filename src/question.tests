@@ -2,7 +2,7 @@
 // tests check that, on the simulator's real traffic.
 import ./calls { Volume }
 import ./lab { Lab }
-import ./layout { InlineLimit, Layout, Mebibytes, block_sizes }
+import ./layout { InlineLimit, Layout, Mebibytes, all_mappings, block_sizes }
 import ./setting { setting_of }
 import ./simulator/file_system { FileSystem }
 
@@ -50,11 +50,10 @@ test "the mapping predicts the cost on both sides of each change of level" {
 }
 
 test "the policy predicts where a file lands, even on the smallest volume" {
-  for mapping in Topic.mapping.settings() {
-    :mapping(scheme) = mapping else panic("that's not a mapping")
+  for mapping in all_mappings() {
     for placement in Placement.all {
       for block_size in [512, 65_536] {
-        hidden = Layout { block_size, inline_limit: 496, mapping: scheme, placement }
+        hidden = Layout { block_size, inline_limit: 496, mapping, placement }
         check_predictions(hidden, 1, [:lands(block_size)])
       }
     }
@@ -73,8 +72,7 @@ test "every mapping predicts the cost of every block that the detective can ask 
     questions += List.filled_by(34, index => Question.map_cost(in_one_piece, index + reach))
   }
 
-  for at, setting in Topic.mapping.settings() {
-    :mapping(mapping) = setting else panic("that's not a mapping")
+  for at, mapping in all_mappings() {
     hidden = Layout { block_size, inline_limit: 496, mapping, placement: Placement.all[at % 4] }
     check_predictions(hidden, 1024, questions)
   }

@@ -1,8 +1,5 @@
 // One value of one of a layout's four hidden settings.
-import ./layout {
-  BlockSize, ExtentCount, InlineLimit, Layout, Mapping, Placement, PointerCount, max_in_record,
-  max_inline_limit,
-}
+import ./layout { BlockSize, InlineLimit, Layout, Mapping, Placement, max_inline_limit }
 
 pub table Topic | title: Str {
   block_size    | "Block size"
@@ -70,16 +67,7 @@ fn all_inline_limits() -> List<Setting> {
 fn all_mappings() -> List<Setting> {
   claim every mapping: Mapping { result.has(:mapping(mapping)) }
 
-  narrow = List.filled_by(max_in_record + 1, direct => Setting.mapping(:pointers(direct, 4)))
-  wide = List.filled_by(max_in_record + 1, direct => Setting.mapping(:pointers(direct, 8)))
-  extents = List.filled_by(max_in_record, at => Setting.mapping(:extents(at + 1)))
-  prove every direct: PointerCount {
-    narrow[direct] == :mapping(:pointers(direct, 4))
-      and wide[direct] == :mapping(:pointers(direct, 8))
-  }
-
-  prove every in_record: ExtentCount { extents[in_record - 1] == :mapping(:extents(in_record)) }
-  narrow + wide + extents + [:mapping(:chain(4)), :mapping(:chain(8))]
+  layout.all_mappings().map(mapping => Setting.mapping(mapping))
 }
 
 fn all_placements() -> List<Setting> {
@@ -88,6 +76,8 @@ fn all_placements() -> List<Setting> {
   Placement.all.map(placement => Setting.placement(placement))
 }
 
-test "no setting is listed twice" {
-  expect Topic.all.map(topic => topic.settings().size) == [8, 497, 2 * 33 + 32 + 2, 4]
+test "each topic has as many settings as README.md gives, and none is listed twice" {
+  counts = [8, 497, 2 * 33 + 32 + 2, 4]
+  expect Topic.all.map(topic => topic.settings().size) == counts
+  expect Topic.all.map(topic => Set.of(topic.settings()).size) == counts
 }
