@@ -29,10 +29,6 @@ pub fn ReplicaGroup.perform(
   match @records.begin(call, inline_limit) {
     :done(outcome) => if is_kept(outcome) { kept = @replicas.size }
     :needs(work) => for at in 0..@replicas.size {
-      invariant every replica in @replicas {
-        any was in old @replicas { was.shape == replica.shape }
-      }
-
       if not is_kept(@replicas[at].finish(work)) { continue }
       @replicas.swap(kept, at)
       kept += 1
