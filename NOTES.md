@@ -18,13 +18,9 @@
     none of its experiments, once cut, would rule out a layout.
 
 ## Other rules
-- "Exact" means that no other setting of README.md's family fits.
 - The "few operations" of SPEC.md counts calls, and not the sectors that they move.
-- A call may walk its file's whole map.
 - Under any policy, a write that fits in no hole takes the longest one, and places the rest anew.
-- The seed is 1 unless it's given. A volume has 1 to 4096 MiB.
-- `probe` exits with 0 even if a finding is open. `repeat` stops at the first refused call, and exits
-  with 1. A wrong command line exits with 2.
+- `probe` exits with 0 even if a finding is open. A wrong command line exits with 2.
 - A number in an option has to fit in 64 bits with a sign.
 
 ### `probe`
