@@ -2,8 +2,8 @@
 //
 // An inline limit only decides whether a file stays in its record, and an append's traffic shows
 // that whatever the other settings are. So the layouts that fit are every pairing of some shapes
-// with some limits, and those limits all lead to the same state. So one replica for each shape is
-// enough, and the lowest limit stands for them all.
+// with some limits, and those limits all lead to the same state. Each shape needs just one replica,
+// in which the lowest limit stands for them all.
 import ./calls { Observation }
 import ./layout {
   BlockSize, InlineLimit, Layout, Mebibytes, Placement, all_mappings, block_sizes, max_inline_limit,
